@@ -1,0 +1,105 @@
+// Plans, and the limits that decide which of them may be used.
+
+// The upper bounds are those of the 16-bit counts that erasure codes put in their headers.
+pub type BlockSize = Int where 1 <= it <= 65_535
+pub type RepairCount = Int where 0 <= it <= 65_535
+pub type Depth = Int where 1 <= it <= 65_535
+
+pub type Percent = Int where it >= 0
+pub type Interval = Duration where it > 0s
+
+// Each block has `block_size` data pieces and `repair_count` repair pieces. A group of `depth`
+// blocks take turns to send a piece, so that a burst of losses is shared among them.
+pub data Plan { block_size: BlockSize, repair_count: RepairCount, depth: Depth }
+
+Plan is Shown {
+  fn text(self) -> Text { "{@block_size}+{@repair_count} at depth {@depth}" }
+}
+
+pub fn Plan.pieces_per_block(self) -> Int { @block_size + @repair_count }
+
+pub fn Plan.pieces_per_group(self) -> Int { @depth * @pieces_per_block() }
+
+// Repair pieces per data piece.
+pub fn Plan.overhead(self) -> F64 { F64(@repair_count) / F64(@block_size) }
+
+// The time that it takes to send one group.
+pub fn Plan.delay(self, piece_interval: Interval) -> Duration {
+  piece_interval * @pieces_per_group()
+}
+
+pub data Limits {
+  // What the caller's encoder can do. A plan takes one number from each list.
+  block_sizes: List<BlockSize>,
+  repair_counts: List<RepairCount>,
+  depths: List<Depth>,
+  // The most repair pieces for each 100 data pieces.
+  max_overhead_percent: Percent,
+  // The longest that a group may take to send.
+  max_delay: Duration,
+  // The time from one piece to the next on the channel, whether they're data or repair.
+  piece_interval: Interval,
+}
+
+pub fn Limits.permits(self, plan: Plan) -> Bool {
+  claim result == is_permitted(plan, self)
+
+  @block_sizes.has(plan.block_size)
+    and @repair_counts.has(plan.repair_count)
+    and @depths.has(plan.depth)
+    and @can_afford(plan)
+}
+
+// Returns every plan that these limits permit.
+pub fn Limits.plans(self) -> List<Plan> {
+  claim every plan: Plan { result.has(plan) == is_permitted(plan, self) }
+
+  var plans = List<Plan>()
+  for at, depth in @depths {
+    invariant every plan: Plan {
+      plans.has(plan) == (is_permitted(plan, self) and @depths[..at].has(plan.depth))
+    }
+
+    plans.append(@plans_at(depth))
+  }
+
+  plans
+}
+
+fn Limits.plans_at(self, depth: Depth) -> List<Plan> {
+  claim every plan: Plan {
+    result.has(plan) == (plan.depth == depth and is_permitted_at_its_depth(plan, self))
+  }
+
+  @block_sizes.flat_map(block_size => {
+    @repair_counts
+      .map(repair_count => Plan { block_size, repair_count, depth })
+      .filter(plan => @can_afford(plan))
+  })
+}
+
+// This multiplies in 128 bits, since a Duration would stop at its largest value and seem to fit.
+fn Limits.can_afford(self, plan: Plan) -> Bool {
+  claim result == is_within_limits(plan, self)
+
+  100 * i128(plan.repair_count) <= i128(@max_overhead_percent) * plan.block_size
+    and i128(@piece_interval.micros()) * plan.pieces_per_group() <= @max_delay.micros()
+}
+
+// The claims are written in terms of these definitions, whose arithmetic is exact.
+
+pub spec fn is_permitted(plan: Plan, limits: Limits) -> Bool {
+  limits.depths.has(plan.depth) and is_permitted_at_its_depth(plan, limits)
+}
+
+spec fn is_permitted_at_its_depth(plan: Plan, limits: Limits) -> Bool {
+  limits.block_sizes.has(plan.block_size)
+    and limits.repair_counts.has(plan.repair_count)
+    and is_within_limits(plan, limits)
+}
+
+spec fn is_within_limits(plan: Plan, limits: Limits) -> Bool {
+  pieces = plan.depth * (plan.block_size + plan.repair_count)
+  100 * plan.repair_count <= limits.max_overhead_percent * plan.block_size
+    and pieces * limits.piece_interval.micros() <= limits.max_delay.micros()
+}

@@ -1,0 +1,39 @@
+fn limits(max_overhead_percent: Percent, max_delay: Duration) -> Limits {
+  Limits {
+    block_sizes: [4, 10],
+    repair_counts: [0, 1, 3],
+    depths: [1, 2],
+    max_overhead_percent,
+    max_delay,
+    piece_interval: 1ms,
+  }
+}
+
+fn plan(block_size: BlockSize, repair_count: RepairCount, depth: Depth) -> Plan {
+  Plan { block_size, repair_count, depth }
+}
+
+expect plan(10, 3, 2).overhead() == 0.3
+expect plan(10, 3, 2).delay(2ms) == 52ms
+
+test "a plan may reach a limit, but not pass it" {
+  expect limits(30, 26ms).permits(plan(10, 3, 2))
+  expect not limits(29, 26ms).permits(plan(10, 3, 2))
+  expect not limits(30, 26ms - 1us).permits(plan(10, 3, 2))
+}
+
+test "a plan has to use the numbers that are listed" {
+  expect not limits(100, 1s).permits(each(plan(5, 1, 1), plan(4, 2, 1), plan(4, 1, 3)))
+}
+
+test "the plans are all the combinations that fit" {
+  expect limits(25, 10ms).plans().map(plan => "{plan}")
+    == ["4+0 at depth 1", "4+1 at depth 1", "10+0 at depth 1", "4+0 at depth 2", "4+1 at depth 2"]
+
+  expect limits(100, each(3ms, 0s, -1s)).plans() == []
+}
+
+test "a delay that's too long for a Duration doesn't fit" {
+  longest = Duration.from_seconds(Int.max_value())
+  expect Limits { ..limits(Int.max_value(), longest), piece_interval: longest }.plans() == []
+}
