@@ -3,7 +3,9 @@
 
 pub module
 
+import ./src/channel
 import ./src/plans
+import ./src/ratings
 
 must only panic explicitly
 
@@ -14,3 +16,6 @@ pub type Percent = plans.Percent
 pub type Interval = plans.Interval
 pub type Plan = plans.Plan
 pub type Limits = plans.Limits
+pub type Chance = channel.Chance
+pub type Channel = channel.Channel
+pub type Rating = ratings.Rating

@@ -1,0 +1,84 @@
+// Calculates the chance that a block fails, which it does if it loses more pieces than it has
+// repair pieces.
+
+import ./channel { Chance, Channel, Fate, Step }
+import ./plans { Plan, RepairCount }
+
+pub data Rating { plan: Plan, failure_chance: Chance }
+
+// Returns the chance that a block which is sent by this plan can't be rebuilt.
+pub fn failure_chance(channel: Channel, plan: Plan) -> Chance {
+  rate(channel, [plan])[0].failure_chance
+}
+
+// Rates each plan. The order doesn't change any rating, but `in_rating_order` is the quickest.
+pub fn rate(channel: Channel, plans: [Plan]) -> List<Rating> {
+  claim result.size == plans.size
+  claim every at, plan in plans { result[at].plan == plan }
+
+  most_repair = plans.map(plan => plan.repair_count).max() else return []
+  var ratings = List<Rating>(), losses = Losses(channel, plans[0].depth, most_repair)
+  for at, plan in plans {
+    invariant ratings.size == at and losses.at_least.size == most_repair + 2
+    invariant every done in 0..at { ratings[done].plan == plans[done] }
+
+    if plan.depth != losses.depth or plan.pieces_per_block() < losses.pieces {
+      losses = Losses(channel, plan.depth, most_repair)
+    }
+
+    losses.lengthen_to(plan.pieces_per_block())
+    ratings.push(Rating { plan, failure_chance: losses.chance_of_more_than(plan.repair_count) })
+  }
+
+  ratings
+}
+
+// In this order, each plan carries on from the work that was done for the one before.
+pub fn in_rating_order(plans: [Plan]) -> List<Plan> {
+  claim is_permutation(result, plans)
+
+  plans.sorted_by(plan => (plan.depth, plan.pieces_per_block()))
+}
+
+// The losses among the first `pieces` pieces of a block, which are `depth` apart on the channel.
+// `at_least[n]` has the chances that n or more of them are lost. Working with these tails only adds
+// and multiplies chances, so a tiny one is as accurate as a large one, where subtracting the chance
+// of survival from 1 would leave only rounding error.
+type Losses { depth: Int, step: Step, pieces: Int, at_least: List<Tail> }
+
+// A chance, split by the fate of the latest piece.
+data Tail { arrived: F64, lost: F64 }
+
+// A block may start at any moment, so the piece before it is lost at the long-run rate.
+fn Losses.new(channel: Channel, depth: Int, most_repair: RepairCount) -> Losses {
+  var at_least = List.filled(most_repair + 2, Tail { arrived: 0.0, lost: 0.0 })
+  at_least[0] = Tail { arrived: 1.0 - channel.loss_rate, lost: channel.loss_rate }
+  Losses { depth, step: channel.step(depth), pieces: 0, at_least }
+}
+
+fn Losses.lengthen_to(edit self, pieces: Int) {
+  for _ in @pieces..pieces {
+    // Going down leaves the entry below as it was before this piece. Entry 0 never changes.
+    for n in reverse 1..@at_least.size {
+      @at_least[n] = Tail {
+        arrived: @at_least[n].followed_by(:arrived, @step),
+        lost: @at_least[n - 1].followed_by(:lost, @step),
+      }
+    }
+  }
+
+  @pieces = pieces
+}
+
+fn Losses.chance_of_more_than(self, count: RepairCount) -> Chance {
+  require count + 1 < @at_least.size
+
+  tail = @at_least[count + 1]
+
+  // Rounding can take a certain failure just past 1.
+  Chance.of(min(tail.arrived + tail.lost, 1.0)) else panic("a sum of chances isn't negative or NaN")
+}
+
+fn Tail.followed_by(self, fate: Fate, step: Step) -> F64 {
+  @arrived * step.chance(:arrived, fate) + @lost * step.chance(:lost, fate)
+}
