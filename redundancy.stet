@@ -4,6 +4,7 @@
 pub module
 
 import ./src/channel
+import ./src/planner
 import ./src/plans
 import ./src/ratings
 
@@ -19,3 +20,7 @@ pub type Limits = plans.Limits
 pub type Chance = channel.Chance
 pub type Channel = channel.Channel
 pub type Rating = ratings.Rating
+pub type Target = planner.Target
+pub type Advice = planner.Advice
+pub type NoPlanFits = planner.NoPlanFits
+pub type Planner = planner.Planner

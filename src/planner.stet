@@ -1,0 +1,148 @@
+// Chooses among the permitted plans.
+
+import ./channel { Channel }
+import ./plans { Limits, Plan, is_permitted }
+import ./ratings { Rating, in_rating_order, rate }
+
+// The greatest chance that a block may have of failing. It can't be 0, since a chance that's too
+// small for a float would then seem to be a guarantee.
+pub type Target = F64 where 0.0 < it <= 1.0
+
+pub type Advice =
+  // The cheapest plan that meets the target.
+  | adequate(Rating)
+  // No permitted plan meets the target, and this is the one that comes closest.
+  | unreachable(Rating)
+  // Nothing is known of the channel, so this is a cautious plan to start with, and no promise.
+  | unmeasured(Plan)
+
+pub data NoPlanFits {}
+
+NoPlanFits is Shown {
+  fn text(self) -> Text {
+    "no permitted plan fits within the overhead and delay limits"
+  }
+}
+
+// The plan to start with is the safest one for this channel, whose bursts last about four pieces.
+const assumed_channel = Channel { loss_rate: 0.05, correlation: 0.75 }
+
+pub type Planner { pub readonly limits: Limits, pub readonly target: Target, plans: List<Plan> }
+  claim @plans.size > 0
+  claim every plan: Plan { @plans.has(plan) == is_permitted(plan, @limits) }
+
+pub fn Planner.new(limits: Limits, target: Target) -> Planner fails NoPlanFits {
+  claim fails == every plan: Plan { not is_permitted(plan, limits) }
+  claim if succeeds { result.limits == limits and result.target == target }
+
+  plans = limits.plans()
+  if plans.is_empty() { fail NoPlanFits {} }
+  Planner { limits, target, plans: in_rating_order(plans) }
+}
+
+// Returns the failure chance of each permitted plan.
+pub fn Planner.ratings(self, channel: Channel) -> List<Rating> {
+  claim result.size > 0
+  claim every rating in result { is_permitted(rating.plan, @limits) }
+  claim every plan: Plan {
+    if is_permitted(plan, @limits) { result.any(rating => rating.plan == plan) }
+  }
+
+  rate(channel, @plans)
+}
+
+// Pass none if nothing is known of the channel.
+pub fn Planner.advise(self, channel: Channel?) -> Advice {
+  claim is_permitted(advised_plan(result), @limits)
+  claim if channel is some(known) {
+    is_right(result, @ratings(known), @target)
+  } else {
+    result is :unmeasured(_)
+  }
+
+  known = channel else return :unmeasured(safest(@ratings(assumed_channel)).plan)
+  ratings = @ratings(known)
+  if cheapest_adequate(ratings, @target) is some(cheapest) { return :adequate(cheapest) }
+  :unreachable(safest(ratings))
+}
+
+fn cheapest_adequate(ratings: [Rating], target: Target) -> Rating? {
+  claim if result is some(cheapest) {
+    is_cheapest_adequate(cheapest, ratings, target)
+  } else {
+    every rating in ratings { rating.failure_chance > target }
+  }
+
+  var best: Rating? = none
+  for at, rating in ratings {
+    invariant if best is some(cheapest) {
+      is_cheapest_adequate(cheapest, ratings[..at], target)
+    } else {
+      every earlier in ratings[..at] { earlier.failure_chance > target }
+    }
+
+    if rating.failure_chance > target { continue }
+    if best is some(cheapest) and not is_cheaper(rating, cheapest) { continue }
+    best = rating
+  }
+
+  best
+}
+
+fn safest(ratings: [Rating]) -> Rating {
+  require ratings.size > 0
+
+  claim ratings.has(result)
+  claim every rating in ratings { result.failure_chance <= rating.failure_chance }
+
+  var best = ratings[0]
+  for at, rating in ratings {
+    invariant ratings.has(best)
+    invariant every earlier in ratings[..at] { best.failure_chance <= earlier.failure_chance }
+
+    is_tied = rating.failure_chance == best.failure_chance
+    if rating.failure_chance < best.failure_chance or (is_tied and is_cheaper(rating, best)) {
+      best = rating
+    }
+  }
+
+  best
+}
+
+// Less overhead wins, and then a shorter delay, a lower failure chance and a shallower depth.
+fn is_cheaper(a: Rating, b: Rating) -> Bool {
+  // Cross-multiplying compares the two overheads exactly.
+  a_cost = (a.plan.repair_count * b.plan.block_size, a.plan.pieces_per_group())
+  b_cost = (b.plan.repair_count * a.plan.block_size, b.plan.pieces_per_group())
+  if a_cost != b_cost { return a_cost < b_cost }
+  if a.failure_chance != b.failure_chance { return a.failure_chance < b.failure_chance }
+  a.plan.depth < b.plan.depth
+}
+
+// The claims are written in terms of these definitions.
+
+pub spec fn advised_plan(advice: Advice) -> Plan {
+  match advice {
+    :adequate(rating) | :unreachable(rating) => rating.plan
+    :unmeasured(plan) => plan
+  }
+}
+
+pub spec fn is_right(advice: Advice, ratings: [Rating], target: F64) -> Bool {
+  match advice {
+    :adequate(cheapest) => is_cheapest_adequate(cheapest, ratings, target)
+    :unreachable(closest) => ratings.has(closest)
+      and every rating in ratings { target < closest.failure_chance <= rating.failure_chance }
+    :unmeasured(_) => false
+  }
+}
+
+spec fn is_cheapest_adequate(chosen: Rating, ratings: [Rating], target: F64) -> Bool {
+  ratings.has(chosen) and chosen.failure_chance <= target and every other in ratings {
+    if other.failure_chance <= target { has_no_more_overhead(chosen.plan, other.plan) }
+  }
+}
+
+spec fn has_no_more_overhead(a: Plan, b: Plan) -> Bool {
+  a.repair_count * b.block_size <= b.repair_count * a.block_size
+}
