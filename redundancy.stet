@@ -4,6 +4,7 @@
 pub module
 
 import ./src/channel
+import ./src/history
 import ./src/planner
 import ./src/plans
 import ./src/ratings
@@ -24,3 +25,7 @@ pub type Target = planner.Target
 pub type Advice = planner.Advice
 pub type NoPlanFits = planner.NoPlanFits
 pub type Planner = planner.Planner
+pub type PieceNumber = history.PieceNumber
+pub type Fate = channel.Fate
+pub type Receipt = history.Receipt
+pub type Tally = history.Tally

@@ -1,0 +1,94 @@
+// The fates of the highest-numbered pieces that have been reported.
+
+import sorted { SortedMap }
+import ./channel { Fate }
+
+// Pieces are numbered in the order that they're sent on the channel.
+pub type PieceNumber = Int where it >= 0
+pub type Capacity = Int where it >= 1
+
+// What became of a report.
+pub type Receipt =
+  | recorded
+  // The piece had been reported lost, and now counts as having arrived.
+  | corrected
+  // It was known already, or it says that a piece was lost which is known to have arrived.
+  | repeated
+  // The history is full of later pieces. This one may have been counted and forgotten, so it's
+  // left out.
+  | too_old
+
+pub data Tally { arrived: Int, lost: Int }
+
+// The capacity counts reports and not a span of numbers, so one stray report from far ahead can't
+// push out all the others.
+pub type History { capacity: Capacity, fates: SortedMap<PieceNumber, Fate> }
+  claim @fates.is_valid() and @fates.size <= @capacity
+
+pub fn History.new(capacity: Capacity) -> History {
+  claim every piece: PieceNumber {
+    result.fate_of(piece) is none and not result.is_too_old(piece)
+  }
+
+  History { capacity, fates: SortedMap.new() }
+}
+
+// Returns none for a piece that hasn't been reported, or has been forgotten.
+pub fn History.fate_of(self, piece: PieceNumber) -> Fate? { try @fates.get(piece) }
+
+pub fn History.record(edit self, piece: PieceNumber, fate: Fate) -> ignorable Receipt {
+  // A report is taken unless it's been heard before, and from then on it has been.
+  claim if (old self).has_heard(piece, fate) {
+    identical(self, old self) and result is :repeated | :too_old
+  } else {
+    @fate_of(piece) == fate and result is :recorded | :corrected
+  }
+
+  claim every other: PieceNumber {
+    every heard: Fate {
+      if (old self).has_heard(other, heard) { @has_heard(other, heard) }
+    }
+  }
+
+  // No other piece gains a fate or changes it, and only one that's too old loses it.
+  claim every other: PieceNumber {
+    other == piece
+      or @fate_of(other) == (old self).fate_of(other)
+      or (@fate_of(other) is none and @is_too_old(other))
+  }
+
+  if @fate_of(piece) is some(known) {
+    if known == fate or known is :arrived { return :repeated }
+    _ = @fates.put(piece, fate)
+    return :corrected
+  }
+
+  if @fates.size == @capacity {
+    if @fates.first() is some(oldest) and piece < oldest.key { return :too_old }
+    _ = @fates.pop_first()
+  }
+
+  _ = @fates.put(piece, fate)
+  :recorded
+}
+
+pub fn History.tally(self) -> Tally {
+  claim result.arrived == @fates.entries().count(entry => entry.value is :arrived)
+  claim result.lost == @fates.entries().count(entry => entry.value is :lost)
+
+  fates = @fates.iter().map((_, fate) => fate)
+  Tally { arrived: fates.count(fate => fate is :arrived), lost: fates.count(fate => fate is :lost) }
+}
+
+// The claims are written in terms of these definitions.
+
+// Whether this report is known already, is overruled by an arrival, or is too old to keep.
+pub spec fn History.has_heard(self, piece: PieceNumber, fate: Fate) -> Bool {
+  @fate_of(piece) == fate or @fate_of(piece) == Fate.arrived or @is_too_old(piece)
+}
+
+pub spec fn History.is_too_old(self, piece: PieceNumber) -> Bool {
+  @fates.size == @capacity and every later: PieceNumber {
+    if @fates.has(later) { piece < later }
+  }
+}

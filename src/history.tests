@@ -1,0 +1,67 @@
+test "a repeated report counts once" {
+  var history = History(10)
+  fate = each(Fate.all)
+  expect history.record(7, fate) == :recorded
+  before = copy history.tally()
+  expect history.record(7, fate) == :repeated
+  expect history.tally() == before and before.arrived + before.lost == 1
+}
+
+test "pieces that are skipped aren't lost, and can be reported later" {
+  var history = History(10)
+  history.record(0, :arrived)
+  history.record(1_000, :arrived)
+  expect history.tally() == Tally { arrived: 2, lost: 0 }
+  expect history.fate_of(500) is none
+  expect history.record(500, :lost) == :recorded
+  expect history.tally() == Tally { arrived: 2, lost: 1 }
+}
+
+test "a piece that turns up after all has arrived for good" {
+  var history = History(10)
+  history.record(3, :lost)
+  expect history.record(3, :arrived) == :corrected
+  expect history.record(3, :lost) == :repeated
+  expect history.tally() == Tally { arrived: 1, lost: 0 }
+}
+
+test "a report that's been forgotten doesn't count again" {
+  var history = History(2)
+  history.record(0, :lost)
+  for piece in 1..=2 { history.record(piece, :arrived) }
+  expect history.record(0, :lost) == :too_old
+  expect history.tally() == Tally { arrived: 2, lost: 0 }
+}
+
+test "a stray report from far ahead takes just one place" {
+  var history = History(3)
+  history.record(Int.max_value(), :arrived)
+  for piece in 0..5 { expect history.record(piece, :lost) == :recorded }
+  expect history.tally() == Tally { arrived: 1, lost: 2 }
+}
+
+type FewPieces = Int where 0 <= it < 8
+type SmallCapacity = Int where 1 <= it <= 9
+
+test "what's kept depends on the reports, and not on their order or repeats" (
+  capacity: SmallCapacity,
+  reports: List<(FewPieces, Fate)>,
+) {
+  var history = History(capacity)
+  for (piece, fate) in reports { history.record(piece, fate) }
+
+  var kept = List<Fate>()
+  for piece in reverse 0..8 {
+    if kept.size == capacity or not reports.any(report => report.0 == piece) {
+      expect history.fate_of(piece) is none
+      continue
+    }
+
+    fate: Fate = if reports.has((piece, :arrived)) { :arrived } else { :lost }
+    expect history.fate_of(piece) == fate
+    kept.push(fate)
+  }
+
+  lost = kept.count(fate => fate is :lost)
+  expect history.tally() == Tally { arrived: kept.size - lost, lost }
+}
