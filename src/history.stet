@@ -18,6 +18,8 @@ pub type Receipt =
   // left out.
   | too_old
 
+pub data Report { piece: PieceNumber, fate: Fate }
+
 pub data Tally { arrived: Int, lost: Int }
 
 // The capacity counts reports and not a span of numbers, so one stray report from far ahead can't
@@ -70,6 +72,21 @@ pub fn History.record(edit self, piece: PieceNumber, fate: Fate) -> ignorable Re
 
   _ = @fates.put(piece, fate)
   :recorded
+}
+
+// Returns the reports that are kept, in order of piece number.
+pub fn History.reports(self) -> List<Report> {
+  claim every report in result { @fate_of(report.piece) == report.fate }
+  claim every at in 1..result.size { result[at - 1].piece < result[at].piece }
+  claim result.size == @fates.size
+
+  spec entries = @fates.entries()
+  prove every at in 1..entries.size { sorted.lt(entries[at - 1].key, entries[at].key) } by {
+    @fates.is_ascending_when_valid()
+    unfold sorted.is_ascending(entries)
+  }
+
+  @fates.iter().map((piece, fate) => Report { piece, fate })
 }
 
 pub fn History.tally(self) -> Tally {

@@ -1,0 +1,97 @@
+// Fits the two-state model to what's been reported.
+//
+// Both estimates follow Laplace's rule of succession: they add one imagined observation of each
+// kind to the real ones. Otherwise ten lucky pieces would show that the channel never loses any,
+// and a plan with no repair would meet every target.
+
+import ./channel { Chance, Channel, Fate }
+import ./history { History, Report }
+
+// The correlation is sought by its log-odds, to be as precise for long bursts as for short ones.
+// The scan goes from -20 to 20, which covers bursts of up to hundreds of millions of pieces.
+const scan_start = -20.0
+const scan_size = 161
+
+// Peaks that are about 2 apart do occur, and a scan in whole steps can pass over one.
+const scan_step = 0.25
+
+// Each refinement halves the step.
+const refinements = 18
+
+// Two reports with no other between them. Any pieces between them are unreported.
+data Pair { distance: Int, earlier: Fate, later: Fate }
+
+data Guess { log_odds: F64, score: F64 }
+
+// Returns none if nothing has been reported.
+pub fn fit(history: History) -> Channel? {
+  tally = history.tally()
+  if tally.arrived == 0 and tally.lost == 0 { return none }
+
+  loss_rate = as_chance((F64(tally.lost) + 1.0) / (F64(tally.lost) + F64(tally.arrived) + 2.0))
+  pairs = count_pairs(history.reports())
+  log_odds = best_log_odds(guess => log_likelihood(channel_at(loss_rate, guess), pairs))
+  channel_at(loss_rate, log_odds)
+}
+
+fn count_pairs(reports: [Report]) -> Map<Pair, Int> {
+  var counts = Map<Pair, Int>()
+  for at in 1..reports.size {
+    (earlier, later) = (reports[at - 1], reports[at])
+    distance = later.piece - earlier.piece
+    counts.increment(Pair { distance, earlier: earlier.fate, later: later.fate })
+  }
+
+  counts
+}
+
+// A step across unreported pieces allows for every fate that they could have had, so they count
+// neither as lost nor as arrived.
+fn log_likelihood(channel: Channel, pairs: Map<Pair, Int>) -> F64 {
+  // One imagined piece keeps the state of the one before, and another doesn't.
+  var total = channel.correlation.ln() + (1.0 - channel.correlation).ln()
+  for pair, count in pairs {
+    total += F64(count) * channel.step(pair.distance).chance(pair.earlier, pair.later).ln()
+  }
+
+  total
+}
+
+// Sparse reports can give the score more than one peak, so this scans the whole range, and then
+// climbs each peak that it saw.
+fn best_log_odds(score: fn(F64) -> F64) -> F64 {
+  scan = List.filled_by(scan_size, at => try_guess(scan_start + F64(at) * scan_step, score))
+  var best = scan[0]
+  for at, guess in scan {
+    if scan.get(at - 1) is some(below) and below.score > guess.score { continue }
+    if scan.get(at + 1) is some(above) and above.score > guess.score { continue }
+    best = better(best, climb(guess, score))
+  }
+
+  best.log_odds
+}
+
+fn climb(start: Guess, score: fn(F64) -> F64) -> Guess {
+  var best = start, step = scan_step
+  for _ in 0..refinements {
+    step /= 2.0
+    (below, above) = (best.log_odds - step, best.log_odds + step)
+    best = better(best, better(try_guess(below, score), try_guess(above, score)))
+  }
+
+  best
+}
+
+fn try_guess(log_odds: F64, score: fn(F64) -> F64) -> Guess {
+  Guess { log_odds, score: score(log_odds) }
+}
+
+fn better(a: Guess, b: Guess) -> Guess {
+  if b.score > a.score { b } else { a }
+}
+
+fn channel_at(loss_rate: Chance, log_odds: F64) -> Channel {
+  Channel { loss_rate, correlation: as_chance(1.0 / (1.0 + (-log_odds).exp())) }
+}
+
+fn as_chance(share: F64) -> Chance { Chance.of(share) else panic("a share is from 0 to 1") }

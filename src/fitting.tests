@@ -1,0 +1,87 @@
+import random
+import ./simulated { Link }
+
+// Each character is one piece: "." arrived, "x" was lost, and "?" hasn't been reported.
+fn fit_trace(trace: Str) -> Channel {
+  var history = History(Int.max_value())
+  for piece, mark in trace.bytes {
+    if mark != '?' {
+      history.record(piece, if mark == 'x' { :lost } else { :arrived })
+    }
+  }
+
+  fit(history) else panic("the trace has a report")
+}
+
+expect fit(History(10)) is none
+
+test "the same losses mean long bursts if they're together, and short ones if they're apart" {
+  together = fit_trace((".".repeat(90) + "x".repeat(10)).repeat(50))
+  apart = fit_trace(".........x".repeat(500))
+  expect together.loss_rate == 501.0 / 5002.0 and apart.loss_rate == together.loss_rate
+  expect together.mean_burst().is_near(10.0, 0.3)
+  expect apart.correlation < 0.01
+}
+
+test "unreported pieces are neither losses nor arrivals" {
+  expect fit_trace("....????????????????....????").loss_rate == 0.1
+  expect fit_trace("xxxx????????????????xxxx????").loss_rate == 0.9
+}
+
+test "losses on both sides of a long silence aren't one burst" {
+  joined = fit_trace("........xxxx........".repeat(50))
+  parted = fit_trace(("........xx" + "?".repeat(100) + "xx........").repeat(50))
+  expect parted.mean_burst() < 0.9 * joined.mean_burst()
+}
+
+test "a clean record never shows that the channel is perfect" {
+  expect fit_trace(".").loss_rate == 1.0 / 3.0
+  clean = fit_trace(".".repeat(9_998))
+  expect clean.loss_rate == 0.0001 and 1.0 < clean.mean_burst() < 3.0
+}
+
+type Coverage = every_piece | every_third_piece | random_half | whole_batches
+
+test "the fit finds a simulated channel, whichever pieces are reported" {
+  (loss_rate, mean_burst) = each((0.05, 6.0), (0.3, 20.0), (0.1, 1.6))
+  coverage = each(Coverage.all)
+  var link = Link(1, loss_rate, mean_burst), rng = random.new(2), history = History(Int.max_value())
+  for piece in 0..120_000 {
+    fate: Fate = if link.send() { :arrived } else { :lost }
+    is_reported = match coverage {
+      :every_piece => true
+      :every_third_piece => piece % 3 == 0
+      :random_half => rng.chance(0.5)
+      :whole_batches => (piece / 50) % 2 == 0
+    }
+
+    if is_reported { history.record(piece, fate) }
+  }
+
+  fitted = fit(history) else panic("there are reports")
+  expect fitted.loss_rate.is_near(loss_rate, 0.1 * loss_rate)
+  expect fitted.mean_burst().is_near(mean_burst, 0.1 * mean_burst)
+}
+
+test "no correlation explains the reports better than the fitted one" (reports: List<(u8, Fate)>) {
+  expect_best_fit(reports)
+}
+
+test "the higher of two nearly level peaks is found" {
+  arrivals: List<u8> = [0, 1, 2, 3, 4, 5, 6, 7, 8, 9, 10, 12]
+  losses: List<u8> = [167, 231, 253]
+  expect_best_fit(arrivals.map(it => (it, Fate.arrived)) + losses.map(it => (it, Fate.lost)))
+}
+
+fn expect_best_fit(reports: [(u8, Fate)]) {
+  var history = History(1_000)
+  history.record(Int.max_value(), :lost)
+  for (piece, fate) in reports { history.record(piece, fate) }
+
+  fitted = fit(history) else panic("there are reports")
+  pairs = count_pairs(history.reports())
+  for percent in 1..100 {
+    other = Channel { ..fitted, correlation: F64(percent) / 100.0 }
+    expect log_likelihood(other, pairs) <= log_likelihood(fitted, pairs) + 1e-9
+  }
+}
