@@ -4,13 +4,15 @@
 pub module
 
 import ./src/channel
-import ./src/history
-import ./src/planner
-import ./src/plans
+import ./src/fitting { fit }
+import ./src/history { History }
+import ./src/planner { advised_plan, is_right }
+import ./src/plans { is_permitted }
 import ./src/ratings
 
 must only panic explicitly
 
+// What may be sent.
 pub type BlockSize = plans.BlockSize
 pub type RepairCount = plans.RepairCount
 pub type Depth = plans.Depth
@@ -18,14 +20,77 @@ pub type Percent = plans.Percent
 pub type Interval = plans.Interval
 pub type Plan = plans.Plan
 pub type Limits = plans.Limits
-pub type Chance = channel.Chance
-pub type Channel = channel.Channel
-pub type Rating = ratings.Rating
-pub type Target = planner.Target
-pub type Advice = planner.Advice
-pub type NoPlanFits = planner.NoPlanFits
-pub type Planner = planner.Planner
+
+// What got through.
 pub type PieceNumber = history.PieceNumber
+pub type Capacity = history.Capacity
 pub type Fate = channel.Fate
 pub type Receipt = history.Receipt
 pub type Tally = history.Tally
+
+// What to send next.
+pub type Chance = channel.Chance
+pub type Channel = channel.Channel
+pub type Target = planner.Target
+pub type Rating = ratings.Rating
+pub type Advice = planner.Advice
+pub type NoPlanFits = planner.NoPlanFits
+pub type Planner = planner.Planner
+
+pub type Tuner { pub readonly planner: Planner, history: History }
+
+// `target` is the greatest chance that a block may have of failing. The tuner learns from the
+// `memory` highest-numbered reports. More of them give a steadier fit, and fewer follow a change
+// sooner.
+pub fn Tuner.new(limits: Limits, target: Target, memory: Capacity = 10_000) -> Tuner
+    fails NoPlanFits {
+  claim fails == every plan: Plan { not is_permitted(plan, limits) }
+  claim if succeeds {
+    result.planner.limits == limits and result.planner.target == target
+  }
+
+  claim if succeeds {
+    every piece: PieceNumber { result.fate_of(piece) is none }
+  }
+
+  Tuner { planner: Planner(limits, target), history: History(memory) }
+}
+
+// Tells the tuner what became of one piece. Reports can come in any order, and be repeated. A piece
+// only counts as lost if it's reported lost.
+pub fn Tuner.report(edit self, piece: PieceNumber, fate: Fate) -> ignorable Receipt {
+  claim if not (old self).has_heard(piece, fate) { @fate_of(piece) == fate }
+  claim every other: PieceNumber {
+    if @fate_of(other) == Fate.lost {
+      (old self).fate_of(other) == Fate.lost or (other == piece and fate is :lost)
+    }
+  }
+
+  @history.record(piece, fate)
+}
+
+// Returns none for a piece that hasn't been reported, or has been forgotten.
+pub fn Tuner.fate_of(self, piece: PieceNumber) -> Fate? { @history.fate_of(piece) }
+
+// Counts the reports that the tuner remembers.
+pub fn Tuner.tally(self) -> Tally { @history.tally() }
+
+// Returns the model that fits those reports, or none if there aren't any.
+pub fn Tuner.channel(self) -> Channel? { fit(@history) }
+
+// Fits the channel, rates every permitted plan on it, and says which to use.
+pub fn Tuner.advise(self) -> Advice {
+  claim is_permitted(advised_plan(result), @planner.limits)
+  claim if @channel() is some(fitted) {
+    is_right(result, @planner.ratings(fitted), @planner.target)
+  } else {
+    result is :unmeasured(_)
+  }
+
+  @planner.advise(@channel())
+}
+
+// Whether this report is known already, is overruled by an arrival, or is too old to keep.
+pub spec fn Tuner.has_heard(self, piece: PieceNumber, fate: Fate) -> Bool {
+  @history.has_heard(piece, fate)
+}

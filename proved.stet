@@ -1,0 +1,53 @@
+// Laws about several calls. This file is only here for its proofs, and users can't import it.
+
+import ./redundancy { Fate, PieceNumber, Tuner }
+
+pub type Call = report(PieceNumber, Fate)
+
+fn make(edit tuner: Tuner, call: Call) {
+  match call {
+    :report(piece, fate) => tuner.report(piece, fate)
+  }
+}
+
+pub fn a_repeated_report_changes_nothing(
+  edit tuner: Tuner,
+  piece: PieceNumber,
+  fate: Fate,
+  between: [Call],
+) -> ProofOnly<Bool> {
+  claim result
+
+  tuner.report(piece, fate)
+  for call in between {
+    invariant tuner.has_heard(piece, fate)
+
+    make(edit tuner, call)
+  }
+
+  spec before = tuner
+  tuner.report(piece, fate)
+  proof_only(identical(tuner, before))
+}
+
+pub fn only_a_reported_loss_counts(edit tuner: Tuner, piece: PieceNumber, calls: [Call]) {
+  require tuner.fate_of(piece) != Fate.lost
+
+  claim if tuner.fate_of(piece) == Fate.lost {
+    any call in calls { says_lost(call, piece) }
+  }
+
+  for at, call in calls {
+    invariant if tuner.fate_of(piece) == Fate.lost {
+      any earlier in calls[..at] { says_lost(earlier, piece) }
+    }
+
+    make(edit tuner, call)
+  }
+}
+
+spec fn says_lost(call: Call, piece: PieceNumber) -> Bool {
+  match call {
+    :report(reported, fate) => reported == piece and fate is :lost
+  }
+}

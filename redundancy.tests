@@ -1,0 +1,69 @@
+import ./src/simulated { Link }
+
+const limits = Limits {
+  block_sizes: [4, 8, 16],
+  repair_counts: [0, 1, 2, 3, 4, 6, 8],
+  depths: [1, 2, 4, 8, 16],
+  max_overhead_percent: 50,
+  max_delay: 400ms,
+  piece_interval: 1ms,
+}
+
+fn Tuner.watch(edit self, take link: Link, first: PieceNumber, count: Int) {
+  for piece in first..first + count {
+    @report(piece, if link.send() { :arrived } else { :lost })
+  }
+}
+
+fn Tuner.adequate_plan(self) -> Plan {
+  :adequate(rating) = @advise() else panic("the target should be in reach")
+  rating.plan
+}
+
+test "a new tuner promises nothing" {
+  tuner = Tuner(limits, 0.01)
+  expect tuner.channel() is none and tuner.advise() is :unmeasured(_)
+}
+
+test "limits that leave no plan are refused" {
+  expect Tuner(Limits { ..limits, max_delay: 3ms }, 0.01) fails NoPlanFits {}
+}
+
+test "a few lucky pieces don't turn repair off, but a long clean record does" {
+  var tuner = Tuner(limits, 0.001)
+  for piece in 0..100 { tuner.report(piece, :arrived) }
+  expect tuner.adequate_plan().repair_count > 0
+  for piece in 100..10_000 { tuner.report(piece, :arrived) }
+  expect tuner.adequate_plan().repair_count == 0
+}
+
+test "the advice follows the channel as it gets worse, and as it recovers" {
+  var tuner = Tuner(limits, 0.001, memory: 5_000)
+  tuner.watch(Link(1, 0.005, 2.0), 0, 5_000)
+  calm = tuner.adequate_plan()
+
+  tuner.watch(Link(2, 0.06, 4.0), 5_000, 5_000)
+  expect tuner.adequate_plan().overhead() > calm.overhead()
+
+  tuner.watch(Link(3, 0.4, 30.0), 10_000, 5_000)
+  expect tuner.advise() is :unreachable(closest) and closest.failure_chance > 0.001
+
+  tuner.watch(Link(1, 0.005, 2.0), 15_000, 5_000)
+  expect tuner.adequate_plan() == calm
+}
+
+test "hearing every report again leaves the advice as it was" {
+  var tuner = Tuner(limits, 0.001, memory: each(500, 5_000))
+  tuner.watch(Link(1, 0.03, 3.0), 0, 2_000)
+  (tally, advice) = (tuner.tally(), tuner.advise())
+  tuner.watch(Link(1, 0.03, 3.0), 0, 2_000)
+  expect tuner.tally() == tally and tuner.advise() == advice
+}
+
+test "a long silence isn't a burst of losses" {
+  var tuner = Tuner(limits, 0.001)
+  for piece in 0..5_000 { tuner.report(piece, :arrived) }
+  before = tuner.adequate_plan()
+  tuner.report(1_000_000, :arrived)
+  expect tuner.tally() == Tally { arrived: 5_001, lost: 0 } and tuner.adequate_plan() == before
+}
