@@ -2,11 +2,12 @@
 
 import ./redundancy { Fate, PieceNumber, Tuner }
 
-pub type Call = report(PieceNumber, Fate)
+pub type Call = report(PieceNumber, Fate) | report_span(PieceNumber, PieceNumber, List<Int>)
 
 fn make(edit tuner: Tuner, call: Call) {
   match call {
     :report(piece, fate) => tuner.report(piece, fate)
+    :report_span(first, last, arrived) => tuner.report_span(first, last, arrived) catch _ {}
   }
 }
 
@@ -30,6 +31,27 @@ pub fn a_repeated_report_changes_nothing(
   proof_only(identical(tuner, before))
 }
 
+pub fn a_repeated_span_changes_nothing(
+  edit tuner: Tuner,
+  first: PieceNumber,
+  last: PieceNumber,
+  arrived: [Int],
+  between: [Call],
+) -> ProofOnly<Bool> {
+  claim if succeeds { result }
+
+  tuner.report_span(first, last, arrived)
+  for call in between {
+    invariant tuner.has_heard_span(first, last, arrived)
+
+    make(edit tuner, call)
+  }
+
+  spec before = tuner
+  tuner.report_span(first, last, arrived)
+  proof_only(identical(tuner, before))
+}
+
 pub fn only_a_reported_loss_counts(edit tuner: Tuner, piece: PieceNumber, calls: [Call]) {
   require tuner.fate_of(piece) != Fate.lost
 
@@ -49,5 +71,6 @@ pub fn only_a_reported_loss_counts(edit tuner: Tuner, piece: PieceNumber, calls:
 spec fn says_lost(call: Call, piece: PieceNumber) -> Bool {
   match call {
     :report(reported, fate) => reported == piece and fate is :lost
+    :report_span(first, last, arrived) => first <= piece <= last and not arrived.has(piece)
   }
 }

@@ -26,6 +26,7 @@ pub type PieceNumber = history.PieceNumber
 pub type Capacity = history.Capacity
 pub type Fate = channel.Fate
 pub type Receipt = history.Receipt
+pub type BadSpan = history.BadSpan
 pub type Tally = history.Tally
 
 // What to send next.
@@ -69,6 +70,15 @@ pub fn Tuner.report(edit self, piece: PieceNumber, fate: Fate) -> ignorable Rece
   @history.record(piece, fate)
 }
 
+// Reports that of the pieces from `first` to `last` inclusive, those in `arrived` got through and
+// the others were lost. So leave out of the span any piece that may still be on its way.
+pub fn Tuner.report_span(edit self, first: PieceNumber, last: PieceNumber, arrived: [Int])
+    fails BadSpan {
+  claim if fails { identical(self, old self) }
+
+  @history.record_span(first, last, arrived)
+}
+
 // Returns none for a piece that hasn't been reported, or has been forgotten.
 pub fn Tuner.fate_of(self, piece: PieceNumber) -> Fate? { @history.fate_of(piece) }
 
@@ -93,4 +103,8 @@ pub fn Tuner.advise(self) -> Advice {
 // Whether this report is known already, is overruled by an arrival, or is too old to keep.
 pub spec fn Tuner.has_heard(self, piece: PieceNumber, fate: Fate) -> Bool {
   @history.has_heard(piece, fate)
+}
+
+pub spec fn Tuner.has_heard_span(self, first: Int, last: Int, arrived: [Int]) -> Bool {
+  @history.has_heard_span(first, last, arrived)
 }

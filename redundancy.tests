@@ -67,3 +67,18 @@ test "a long silence isn't a burst of losses" {
   tuner.report(1_000_000, :arrived)
   expect tuner.tally() == Tally { arrived: 5_001, lost: 0 } and tuner.adequate_plan() == before
 }
+
+test "a span reports the pieces that it doesn't list as lost, and no others" {
+  var tuner = Tuner(limits, 0.001)
+  tuner.report_span(10, 14, [14, 10, 11, 10])
+  expect tuner.tally() == Tally { arrived: 3, lost: 2 }
+  expect tuner.fate_of(12) == :lost and tuner.fate_of(each(9, 15)) is none
+}
+
+test "a span that makes no sense is refused whole" {
+  var tuner = Tuner(limits, 0.001)
+  expect tuner.report_span(5, 4, []) fails :backward
+  expect tuner.report_span(0, 4, [0, 1, 5]) fails :arrival_outside(5)
+  expect tuner.report_span(0, 4, [-1]) fails :arrival_outside(-1)
+  expect tuner.channel() is none
+}

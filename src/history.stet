@@ -18,6 +18,17 @@ pub type Receipt =
   // left out.
   | too_old
 
+pub type BadSpan = backward | arrival_outside(Int)
+
+BadSpan is Shown {
+  fn text(self) -> Text {
+    match self {
+      :backward => "the span's last piece comes before its first"
+      :arrival_outside(piece) => "piece {piece} isn't in the span"
+    }
+  }
+}
+
 pub data Report { piece: PieceNumber, fate: Fate }
 
 pub data Tally { arrived: Int, lost: Int }
@@ -46,11 +57,7 @@ pub fn History.record(edit self, piece: PieceNumber, fate: Fate) -> ignorable Re
     @fate_of(piece) == fate and result is :recorded | :corrected
   }
 
-  claim every other: PieceNumber {
-    every heard: Fate {
-      if (old self).has_heard(other, heard) { @has_heard(other, heard) }
-    }
-  }
+  claim @has_heard_all_of(old self)
 
   // No other piece gains a fate or changes it, and only one that's too old loses it.
   claim every other: PieceNumber {
@@ -72,6 +79,34 @@ pub fn History.record(edit self, piece: PieceNumber, fate: Fate) -> ignorable Re
 
   _ = @fates.put(piece, fate)
   :recorded
+}
+
+// Records that of the pieces from `first` to `last`, just those in `arrived` got through.
+pub fn History.record_span(edit self, first: PieceNumber, last: PieceNumber, arrived: [Int])
+    fails BadSpan {
+  claim fails == (last < first or arrived.any(piece => piece < first or piece > last))
+  claim if fails { identical(self, old self) }
+  claim if succeeds { @has_heard_span(first, last, arrived) }
+  claim if (old self).has_heard_span(first, last, arrived) { identical(self, old self) }
+  claim @has_heard_all_of(old self)
+  claim @only_adds_losses(old self, first, last, arrived)
+
+  if last < first { fail :backward }
+  if arrived.first_where(piece => piece < first or piece > last) is some(stray) {
+    fail :arrival_outside(stray)
+  }
+
+  // Any pieces before `start` would be pushed out by the rest of the span.
+  start = max(first, last - (@capacity - 1))
+  arrivals = Set.of(arrived)
+  for piece in start..=last {
+    invariant every done in start..piece { @has_heard(done, fate_in(arrived, done)) }
+    invariant if (old self).has_heard_span(first, last, arrived) { identical(self, old self) }
+    invariant @has_heard_all_of(old self)
+    invariant @only_adds_losses(old self, first, last, arrived)
+
+    @record(piece, if arrivals.has(piece) { :arrived } else { :lost })
+  }
 }
 
 // Returns the reports that are kept, in order of piece number.
@@ -108,4 +143,40 @@ pub spec fn History.is_too_old(self, piece: PieceNumber) -> Bool {
   @fates.size == @capacity and every later: PieceNumber {
     if @fates.has(later) { piece < later }
   }
+}
+
+// Only as much of a span's end as the history has room for is considered.
+pub spec fn History.has_heard_span(self, first: Int, last: Int, arrived: [Int]) -> Bool {
+  every piece: PieceNumber {
+    if first <= piece <= last and last - piece < @capacity {
+      @has_heard(piece, fate_in(arrived, piece))
+    }
+  }
+}
+
+pub spec fn History.has_heard_all_of(self, before: History) -> Bool {
+  @capacity == before.capacity and every piece: PieceNumber {
+    every fate: Fate {
+      if before.has_heard(piece, fate) { @has_heard(piece, fate) }
+    }
+  }
+}
+
+// Whether each piece that's newly lost is in this span, and isn't among its arrivals.
+pub spec fn History.only_adds_losses(
+  self,
+  before: History,
+  first: Int,
+  last: Int,
+  arrived: [Int],
+) -> Bool {
+  every piece: PieceNumber {
+    if @fate_of(piece) == Fate.lost and before.fate_of(piece) != Fate.lost {
+      first <= piece <= last and not arrived.has(piece)
+    }
+  }
+}
+
+spec fn fate_in(arrived: [Int], piece: Int) -> Fate {
+  if arrived.has(piece) { :arrived } else { :lost }
 }

@@ -65,3 +65,29 @@ test "what's kept depends on the reports, and not on their order or repeats" (
   lost = kept.count(fate => fate is :lost)
   expect history.tally() == Tally { arrived: kept.size - lost, lost }
 }
+
+test "a span is the same as a report for each of its pieces" (
+  capacity: SmallCapacity,
+  earlier: List<(FewPieces, Fate)>,
+  ends: (FewPieces, FewPieces),
+  arrivals: List<FewPieces>,
+) {
+  var history = History(capacity)
+  for (piece, fate) in earlier { history.record(piece, fate) }
+
+  (first, last) = (min(ends.0, ends.1), max(ends.0, ends.1))
+  arrived = arrivals.filter(piece => first <= piece <= last).map(piece => Int(piece))
+  var one_by_one = copy history
+  for piece in first..=last {
+    one_by_one.record(piece, if arrived.has(piece) { :arrived } else { :lost })
+  }
+
+  history.record_span(first, last, arrived)
+  expect history.reports() == one_by_one.reports()
+}
+
+test "a vast span only costs as much as the history holds" {
+  var history = History(100)
+  history.record_span(0, Int.max_value(), [5, Int.max_value()])
+  expect history.tally() == Tally { arrived: 1, lost: 99 }
+}
