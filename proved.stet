@@ -1,13 +1,35 @@
 // Laws about several calls. This file is only here for its proofs, and users can't import it.
 
-import ./redundancy { Fate, PieceNumber, Tuner }
+import ./redundancy { Fate, PieceNumber, Plan, Tuner }
 
-pub type Call = report(PieceNumber, Fate) | report_span(PieceNumber, PieceNumber, List<Int>)
+// Every call that can change a Tuner.
+pub type Call =
+  | report(PieceNumber, Fate)
+  | report_span(PieceNumber, PieceNumber, List<Int>)
+  | start_group(Plan)
+  | finish_block(Int)
 
 fn make(edit tuner: Tuner, call: Call) {
   match call {
     :report(piece, fate) => tuner.report(piece, fate)
     :report_span(first, last, arrived) => tuner.report_span(first, last, arrived) catch _ {}
+    :start_group(plan) => _ = tuner.start_group(plan) catch _ { return }
+    :finish_block(block) => tuner.finish_block(block)
+  }
+}
+
+pub fn a_block_keeps_its_plan(edit tuner: Tuner, block: Int, calls: [Call]) {
+  require tuner.plan_of(block) is not none
+
+  claim tuner.plan_of(block)
+    == if calls.has(:finish_block(block)) { none } else { (old tuner).plan_of(block) }
+
+  for at, call in calls {
+    invariant tuner.has_started(block)
+    invariant tuner.plan_of(block)
+      == if calls[..at].has(:finish_block(block)) { none } else { (old tuner).plan_of(block) }
+
+    make(edit tuner, call)
   }
 }
 
@@ -72,5 +94,6 @@ spec fn says_lost(call: Call, piece: PieceNumber) -> Bool {
   match call {
     :report(reported, fate) => reported == piece and fate is :lost
     :report_span(first, last, arrived) => first <= piece <= last and not arrived.has(piece)
+    :start_group(_) | :finish_block(_) => false
   }
 }

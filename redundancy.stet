@@ -3,6 +3,7 @@
 
 pub module
 
+import ./src/blocks { Blocks }
 import ./src/channel
 import ./src/fitting { fit }
 import ./src/history { History }
@@ -38,7 +39,22 @@ pub type Advice = planner.Advice
 pub type NoPlanFits = planner.NoPlanFits
 pub type Planner = planner.Planner
 
-pub type Tuner { pub readonly planner: Planner, history: History }
+// What's being sent.
+pub type Group = blocks.Group
+pub type Slot = blocks.Slot
+
+pub data NotPermitted { plan: Plan }
+
+NotPermitted is Shown {
+  fn text(self) -> Text { "the limits don't permit the plan {@plan}" }
+}
+
+pub type Tuner { pub readonly planner: Planner, history: History, under_way: Blocks }
+  claim every block: Int {
+    if @under_way.plan_of(block) is some(plan) { is_permitted(plan, @planner.limits) }
+  }
+
+  claim every pub method { identical(@planner, old @planner) }
 
 // `target` is the greatest chance that a block may have of failing. The tuner learns from the
 // `memory` highest-numbered reports. More of them give a steadier fit, and fewer follow a change
@@ -54,7 +70,7 @@ pub fn Tuner.new(limits: Limits, target: Target, memory: Capacity = 10_000) -> T
     every piece: PieceNumber { result.fate_of(piece) is none }
   }
 
-  Tuner { planner: Planner(limits, target), history: History(memory) }
+  Tuner { planner: Planner(limits, target), history: History(memory), under_way: Blocks() }
 }
 
 // Tells the tuner what became of one piece. Reports can come in any order, and be repeated. A piece
@@ -74,7 +90,7 @@ pub fn Tuner.report(edit self, piece: PieceNumber, fate: Fate) -> ignorable Rece
 // the others were lost. So leave out of the span any piece that may still be on its way.
 pub fn Tuner.report_span(edit self, first: PieceNumber, last: PieceNumber, arrived: [Int])
     fails BadSpan {
-  claim if fails { identical(self, old self) }
+  claim if fails { identical(self, old self) } else { @has_heard_span(first, last, arrived) }
 
   @history.record_span(first, last, arrived)
 }
@@ -99,6 +115,31 @@ pub fn Tuner.advise(self) -> Advice {
 
   @planner.advise(@channel())
 }
+
+// Starts `plan.depth` new blocks, which keep this plan whatever the tuner learns later. It needn't
+// be the latest advice, but it has to be within the limits.
+pub fn Tuner.start_group(edit self, plan: Plan) -> Group fails NotPermitted {
+  claim succeeds == is_permitted(plan, @planner.limits)
+  claim if fails { identical(self, old self) }
+  claim if succeeds {
+    result.plan == plan and every block in result.first_block..result.first_block + plan.depth {
+      (old self).plan_of(block) is none and @plan_of(block) == plan
+    }
+  }
+
+  if not @planner.limits.permits(plan) { fail NotPermitted { plan } }
+  @under_way.start_group(plan)
+}
+
+// Returns the plan that a block started with, or none if it's finished or hasn't started.
+pub fn Tuner.plan_of(self, block: Int) -> Plan? { @under_way.plan_of(block) }
+
+// Forgets a block that the caller has done with. Returns false if it wasn't under way.
+pub fn Tuner.finish_block(edit self, block: Int) -> ignorable Bool { @under_way.finish(block) }
+
+// The claims are written in terms of these definitions.
+
+pub spec fn Tuner.has_started(self, block: Int) -> Bool { block < @under_way.started }
 
 // Whether this report is known already, is overruled by an arrival, or is too old to keep.
 pub spec fn Tuner.has_heard(self, piece: PieceNumber, fate: Fate) -> Bool {

@@ -82,3 +82,45 @@ test "a span that makes no sense is refused whole" {
   expect tuner.report_span(0, 4, [-1]) fails :arrival_outside(-1)
   expect tuner.channel() is none
 }
+
+test "blocks keep their plan when the advice changes" {
+  var tuner = Tuner(limits, 0.001, memory: 5_000)
+  tuner.watch(Link(1, 0.005, 2.0), 0, 5_000)
+  early = tuner.start_group(tuner.adequate_plan())
+
+  tuner.watch(Link(2, 0.06, 4.0), 5_000, 5_000)
+  late = tuner.start_group(tuner.adequate_plan())
+  expect late.plan != early.plan
+  expect early.blocks().all(block => tuner.plan_of(block) == early.plan)
+  expect late.blocks().all(block => tuner.plan_of(block) == late.plan)
+
+  for block in early.blocks() { tuner.finish_block(block) }
+  expect early.blocks().all(block => tuner.plan_of(block) is none)
+}
+
+test "no block starts with a plan that's outside the limits" {
+  var tuner = Tuner(Limits { ..limits, max_delay: 100ms }, 0.001)
+  (block_size, repair_count, depth) = each((4, 3, 1), (16, 0, 8), (5, 0, 1))
+  expect tuner.start_group(Plan { block_size, repair_count, depth }) fails NotPermitted { .. }
+  expect tuner.plan_of(0) is none
+}
+
+test "blocks that are really sent fail about as often as the tuner said" {
+  (loss_rate, mean_burst) = each((0.05, 6.0), (0.1, 1.5))
+  var tuner = Tuner(limits, 0.02, memory: 100_000)
+  tuner.watch(Link(1, loss_rate, mean_burst), 0, 100_000)
+  :adequate(rating) = tuner.advise() else panic("the target should be in reach")
+
+  var link = Link(2, loss_rate, mean_burst), losses = Map<Int, Int>(), sent = 0
+  while sent < 50_000 {
+    group = tuner.start_group(rating.plan)
+    for slot in group.sending_order() {
+      if not link.send() { losses.increment(slot.block) }
+    }
+
+    sent += group.plan.depth
+  }
+
+  failed = losses.count((_, lost) => lost > rating.plan.repair_count)
+  expect (F64(failed) / F64(sent)).is_near(rating.failure_chance, 0.25 * rating.failure_chance)
+}
