@@ -33,7 +33,6 @@ pub type Tally = history.Tally
 // What to send next.
 pub type Chance = channel.Chance
 pub type Channel = channel.Channel
-pub type Target = planner.Target
 pub type Rating = ratings.Rating
 pub type Advice = planner.Advice
 pub type NoPlanFits = planner.NoPlanFits
@@ -59,7 +58,7 @@ pub type Tuner { pub readonly planner: Planner, history: History, under_way: Blo
 // `target` is the greatest chance that a block may have of failing. The tuner learns from the
 // `memory` highest-numbered reports. More of them give a steadier fit, and fewer follow a change
 // sooner.
-pub fn Tuner.new(limits: Limits, target: Target, memory: Capacity = 10_000) -> Tuner
+pub fn Tuner.new(limits: Limits, target: Chance, memory: Capacity = 10_000) -> Tuner
     fails NoPlanFits {
   claim fails == every plan: Plan { not is_permitted(plan, limits) }
   claim if succeeds {

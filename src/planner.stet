@@ -1,12 +1,8 @@
 // Chooses among the permitted plans.
 
-import ./channel { Channel }
+import ./channel { Chance, Channel }
 import ./plans { Limits, Plan, is_permitted }
 import ./ratings { Rating, in_rating_order, rate }
-
-// The greatest chance that a block may have of failing. It can't be 0, since a chance that's too
-// small for a float would then seem to be a guarantee.
-pub type Target = F64 where 0.0 < it <= 1.0
 
 pub type Advice =
   // The cheapest plan that meets the target.
@@ -27,11 +23,12 @@ NoPlanFits is Shown {
 // The plan to start with is the safest one for this channel, whose bursts last about four pieces.
 const assumed_channel = Channel { loss_rate: 0.05, correlation: 0.75 }
 
-pub type Planner { pub readonly limits: Limits, pub readonly target: Target, plans: List<Plan> }
+// `target` is the greatest chance that a block may have of failing.
+pub type Planner { pub readonly limits: Limits, pub readonly target: Chance, plans: List<Plan> }
   claim @plans.size > 0
   claim every plan: Plan { @plans.has(plan) == is_permitted(plan, @limits) }
 
-pub fn Planner.new(limits: Limits, target: Target) -> Planner fails NoPlanFits {
+pub fn Planner.new(limits: Limits, target: Chance) -> Planner fails NoPlanFits {
   claim fails == every plan: Plan { not is_permitted(plan, limits) }
   claim if succeeds { result.limits == limits and result.target == target }
 
@@ -66,7 +63,7 @@ pub fn Planner.advise(self, channel: Channel?) -> Advice {
   :unreachable(safest(ratings))
 }
 
-fn cheapest_adequate(ratings: [Rating], target: Target) -> Rating? {
+fn cheapest_adequate(ratings: [Rating], target: Chance) -> Rating? {
   claim if result is some(cheapest) {
     is_cheapest_adequate(cheapest, ratings, target)
   } else {

@@ -1,4 +1,3 @@
-import ./plans { BlockSize, Depth, Percent, RepairCount }
 import ./ratings { failure_chance }
 
 const roomy = Limits {
@@ -12,7 +11,7 @@ const roomy = Limits {
 
 const bursty = Channel { loss_rate: 0.02, correlation: 0.7 }
 
-fn summary(limits: Limits, target: Target, channel: Channel?) -> Text {
+fn summary(limits: Limits, target: Chance, channel: Channel?) -> Text {
   match Planner(limits, target).advise(channel) {
     :adequate(rating) => "adequate: {rating.plan}"
     :unreachable(rating) => "unreachable: {rating.plan}"
@@ -45,6 +44,12 @@ test "a failure chance that equals the target meets it" {
   channel = Channel { loss_rate: 0.25, correlation: 0.0 }
   expect summary(limits, 0.25, channel) == "adequate: 1+0 at depth 1"
   expect summary(limits, 0.2499, channel) == "unreachable: 1+0 at depth 1"
+}
+
+test "a target of no failures is unreachable on a lossy channel, however much repair there is" {
+  limits = Limits { ..roomy, repair_counts: [200], max_overhead_percent: 5_000 }
+  channel = Channel { loss_rate: 1e-6, correlation: 0.0 }
+  expect Planner(limits, 0.0).advise(channel) is :unreachable(_)
 }
 
 test "an unknown channel gets a cautious plan and no promise, even for an easy target" {

@@ -4,6 +4,11 @@
 import ./channel { Chance, Channel, Fate, Step }
 import ./plans { Plan, RepairCount }
 
+// No chance on a lossy channel is allowed to dwindle to nothing, which overstates each by less than
+// this. One that rounded to 0 would pass for a guarantee, and on the way there it would be a
+// subnormal float, which makes the arithmetic over ten times as slow.
+const negligible = 1e-250
+
 pub data Rating { plan: Plan, failure_chance: Chance }
 
 // Returns the chance that a block which is sent by this plan can't be rebuilt.
@@ -51,8 +56,11 @@ data Tail { arrived: F64, lost: F64 }
 
 // A block may start at any moment, so the piece before it is lost at the long-run rate.
 fn Losses.new(channel: Channel, depth: Int, most_repair: RepairCount) -> Losses {
-  var at_least = List.filled(most_repair + 2, Tail { arrived: 0.0, lost: 0.0 })
-  at_least[0] = Tail { arrived: 1.0 - channel.loss_rate, lost: channel.loss_rate }
+  certain = Tail { arrived: 1.0 - channel.loss_rate, lost: channel.loss_rate }
+  least = negligible * channel.loss_rate
+  impossible = Tail { arrived: least * certain.arrived, lost: least * certain.lost }
+  var at_least = List.filled(most_repair + 2, impossible)
+  at_least[0] = certain
   Losses { depth, step: channel.step(depth), pieces: 0, at_least }
 }
 
