@@ -136,6 +136,9 @@ pub fn Tuner.plan_of(self, block: Int) -> Plan? { @under_way.plan_of(block) }
 // Forgets a block that the caller has done with. Returns false if it wasn't under way.
 pub fn Tuner.finish_block(edit self, block: Int) -> ignorable Bool { @under_way.finish(block) }
 
+// Returns the chance that a block which is sent by this plan can't be rebuilt.
+pub fn failure_chance(model: Channel, plan: Plan) -> Chance { ratings.failure_chance(model, plan) }
+
 // The claims are written in terms of these definitions.
 
 pub spec fn Tuner.has_started(self, block: Int) -> Bool { block < @under_way.started }

@@ -1,0 +1,38 @@
+// Runs the built package on a wide choice of plans and a long history.
+import redundancy { Channel, Limits, Plan, Planner, Tuner }
+
+const wide = Limits {
+  block_sizes: List.filled_by(255, at => at + 1),
+  repair_counts: List.filled_by(256, count => count),
+  depths: List.filled_by(64, at => at + 1),
+  max_overhead_percent: 100,
+  max_delay: 1h,
+  piece_interval: 1ms,
+}
+
+fn choose_among_two_million_plans() {
+  advice = Planner(wide, 0.001).advise(Channel { loss_rate: 0.03, correlation: 0.8 })
+  :adequate(cheapest) = advice else panic("the advice is {advice}")
+  if cheapest.plan != (Plan { block_size: 243, repair_count: 17, depth: 35 }) {
+    panic("the plan is {cheapest.plan}")
+  }
+}
+
+// The reports come newest first, and then all over again. The last 5 pieces of each 100 are lost.
+fn learn_from_a_million_reports() {
+  var tuner = Tuner(Limits { ..wide, depths: [8] }, 0.001, memory: 1_000_000)
+  for _ in 0..2 {
+    for piece in reverse 0..2_000_000 {
+      tuner.report(piece, if piece % 100 < 95 { :arrived } else { :lost })
+    }
+  }
+
+  if tuner.tally().lost != 50_000 { panic("the tally is {tuner.tally()}") }
+  fitted = tuner.channel() else panic("there's no fit")
+  if not fitted.mean_burst().is_near(5.0, 0.01) { panic("the fit is {fitted}") }
+}
+
+fn main() {
+  choose_among_two_million_plans()
+  learn_from_a_million_reports()
+}
