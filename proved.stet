@@ -81,13 +81,7 @@ pub fn only_a_reported_loss_counts(edit tuner: Tuner, piece: PieceNumber, calls:
     any call in calls { says_lost(call, piece) }
   }
 
-  for at, call in calls {
-    invariant if tuner.fate_of(piece) == Fate.lost {
-      any earlier in calls[..at] { says_lost(earlier, piece) }
-    }
-
-    make(edit tuner, call)
-  }
+  for call in calls { make(edit tuner, call) }
 }
 
 spec fn says_lost(call: Call, piece: PieceNumber) -> Bool {

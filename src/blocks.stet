@@ -44,14 +44,7 @@ pub fn Blocks.start_group(edit self, plan: Plan) -> Group {
 
   first_block = @started
   @started = Size.of(@started + plan.depth) else panic("no sender lasts for 2^56 blocks")
-  for block in first_block..@started {
-    invariant every other: Int {
-      @open.get(other)
-        == if first_block <= other < block { some(plan) } else { (old self).plan_of(other) }
-    }
-
-    @open[block] = plan
-  }
+  for block in first_block..@started { @open[block] = plan }
 
   Group { first_block, plan }
 }

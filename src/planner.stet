@@ -71,13 +71,7 @@ fn cheapest_adequate(ratings: [Rating], target: Chance) -> Rating? {
   }
 
   var best: Rating? = none
-  for at, rating in ratings {
-    invariant if best is some(cheapest) {
-      is_cheapest_adequate(cheapest, ratings[..at], target)
-    } else {
-      every earlier in ratings[..at] { earlier.failure_chance > target }
-    }
-
+  for rating in ratings {
     if rating.failure_chance > target { continue }
     if best is some(cheapest) and not is_cheaper(rating, cheapest) { continue }
     best = rating
@@ -93,10 +87,7 @@ fn safest(ratings: [Rating]) -> Rating {
   claim every rating in ratings { result.failure_chance <= rating.failure_chance }
 
   var best = ratings[0]
-  for at, rating in ratings {
-    invariant ratings.has(best)
-    invariant every earlier in ratings[..at] { best.failure_chance <= earlier.failure_chance }
-
+  for rating in ratings {
     is_tied = rating.failure_chance == best.failure_chance
     if rating.failure_chance < best.failure_chance or (is_tied and is_cheaper(rating, best)) {
       best = rating

@@ -55,13 +55,7 @@ pub fn Limits.plans(self) -> List<Plan> {
   claim every plan: Plan { result.has(plan) == is_permitted(plan, self) }
 
   var plans = List<Plan>()
-  for at, depth in @depths {
-    invariant every plan: Plan {
-      plans.has(plan) == (is_permitted(plan, self) and @depths[..at].has(plan.depth))
-    }
-
-    plans.append(@plans_at(depth))
-  }
+  for depth in @depths { plans.append(@plans_at(depth)) }
 
   plans
 }

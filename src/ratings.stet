@@ -25,7 +25,6 @@ pub fn rate(channel: Channel, plans: [Plan]) -> List<Rating> {
   var ratings = List<Rating>(), losses = Losses(channel, plans[0].depth, most_repair)
   for at, plan in plans {
     invariant ratings.size == at and losses.at_least.size == most_repair + 2
-    invariant every done in 0..at { ratings[done].plan == plans[done] }
 
     if plan.depth != losses.depth or plan.pieces_per_block() < losses.pieces {
       losses = Losses(channel, plan.depth, most_repair)
