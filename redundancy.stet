@@ -75,6 +75,7 @@ pub fn Tuner.new(limits: Limits, target: Chance, memory: Capacity = 10_000) -> T
 // Tells the tuner what became of one piece. Reports can come in any order, and be repeated. A piece
 // only counts as lost if it's reported lost.
 pub fn Tuner.report(edit self, piece: PieceNumber, fate: Fate) -> ignorable Receipt {
+  claim result == (old @history).receipt_for(piece, fate)
   claim if not (old self).has_heard(piece, fate) { @fate_of(piece) == fate }
   claim every other: PieceNumber {
     if @fate_of(other) == Fate.lost {
@@ -89,6 +90,7 @@ pub fn Tuner.report(edit self, piece: PieceNumber, fate: Fate) -> ignorable Rece
 // the others were lost. So leave out of the span any piece that may still be on its way.
 pub fn Tuner.report_span(edit self, first: PieceNumber, last: PieceNumber, arrived: [Int])
     fails BadSpan {
+  claim succeeds == (first <= last and every piece in arrived { first <= piece <= last })
   claim if fails { identical(self, old self) } else { @has_heard_span(first, last, arrived) }
 
   @history.record_span(first, last, arrived)
@@ -134,7 +136,14 @@ pub fn Tuner.start_group(edit self, plan: Plan) -> Group fails NotPermitted {
 pub fn Tuner.plan_of(self, block: Int) -> Plan? { @under_way.plan_of(block) }
 
 // Forgets a block that the caller has done with. Returns false if it wasn't under way.
-pub fn Tuner.finish_block(edit self, block: Int) -> ignorable Bool { @under_way.finish(block) }
+pub fn Tuner.finish_block(edit self, block: Int) -> ignorable Bool {
+  claim result == ((old self).plan_of(block) is not none)
+  claim every other: Int {
+    @plan_of(other) == if other == block { none } else { (old self).plan_of(other) }
+  }
+
+  @under_way.finish(block)
+}
 
 // Returns the chance that a block which is sent by this plan can't be rebuilt.
 pub fn failure_chance(model: Channel, plan: Plan) -> Chance { ratings.failure_chance(model, plan) }

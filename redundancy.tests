@@ -52,6 +52,16 @@ test "the advice follows the channel as it gets worse, and as it recovers" {
   expect tuner.adequate_plan() == calm
 }
 
+test "each report is answered with what became of it" {
+  var tuner = Tuner(limits, 0.001, memory: 2)
+  expect tuner.report(5, :lost) == :recorded
+  expect tuner.report(5, :lost) == :repeated
+  expect tuner.report(5, :arrived) == :corrected
+  expect tuner.report(5, :lost) == :repeated
+  expect tuner.report(6, :lost) == :recorded
+  expect tuner.report(4, :lost) == :too_old
+}
+
 test "hearing every report again leaves the advice as it was" {
   var tuner = Tuner(limits, 0.001, memory: each(500, 5_000))
   tuner.watch(Link(1, 0.03, 3.0), 0, 2_000)
@@ -96,6 +106,14 @@ test "blocks keep their plan when the advice changes" {
 
   for block in early.blocks() { tuner.finish_block(block) }
   expect early.blocks().all(block => tuner.plan_of(block) is none)
+}
+
+test "finishing a block says whether it was under way" {
+  var tuner = Tuner(limits, 0.001)
+  _ = tuner.start_group(Plan { block_size: 4, repair_count: 1, depth: 2 })
+  expect not tuner.finish_block(each(-1, 2))
+  expect tuner.finish_block(1)
+  expect not tuner.finish_block(1)
 }
 
 test "no block starts with a plan that's outside the limits" {

@@ -10,7 +10,12 @@ pub type Group { pub readonly first_block: Size, pub readonly plan: Plan }
 pub data Slot { block: Int, index: Int }
 
 // Returns the numbers of the group's blocks.
-pub fn Group.blocks(self) -> List<Int> { List.filled_by(@plan.depth, at => @first_block + at) }
+pub fn Group.blocks(self) -> List<Int> {
+  claim result.size == @plan.depth
+  claim every at, block in result { block == @first_block + at }
+
+  List.filled_by(@plan.depth, at => @first_block + at)
+}
 
 // Returns the group's pieces in the order that they have to be sent.
 pub fn Group.sending_order(self) -> List<Slot> {

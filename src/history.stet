@@ -57,6 +57,7 @@ pub fn History.record(edit self, piece: PieceNumber, fate: Fate) -> ignorable Re
     @fate_of(piece) == fate and result is :recorded | :corrected
   }
 
+  claim result == (old self).receipt_for(piece, fate)
   claim @has_heard_all_of(old self)
 
   // No other piece gains a fate or changes it, and only one that's too old loses it.
@@ -131,6 +132,12 @@ pub fn History.tally(self) -> Tally {
 // Whether this report is known already, is overruled by an arrival, or is too old to keep.
 pub spec fn History.has_heard(self, piece: PieceNumber, fate: Fate) -> Bool {
   @fate_of(piece) == fate or @fate_of(piece) == Fate.arrived or @is_too_old(piece)
+}
+
+pub spec fn History.receipt_for(self, piece: PieceNumber, fate: Fate) -> Receipt {
+  if @is_too_old(piece) { return :too_old }
+  if @fate_of(piece) is none { return :recorded }
+  if @fate_of(piece) == Fate.lost and fate is :arrived { :corrected } else { :repeated }
 }
 
 pub spec fn History.is_too_old(self, piece: PieceNumber) -> Bool {
