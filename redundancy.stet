@@ -92,6 +92,9 @@ pub fn Tuner.report_span(edit self, first: PieceNumber, last: PieceNumber, arriv
     fails BadSpan {
   claim succeeds == (first <= last and every piece in arrived { first <= piece <= last })
   claim if fails { identical(self, old self) } else { @has_heard_span(first, last, arrived) }
+  claim if succeeds {
+    @history.has_counted_span(old @history, first, last, arrived)
+  }
 
   @history.record_span(first, last, arrived)
 }

@@ -85,6 +85,13 @@ test "a span reports the pieces that it doesn't list as lost, and no others" {
   expect tuner.fate_of(12) == :lost and tuner.fate_of(each(9, 15)) is none
 }
 
+test "a span corrects a loss, but doesn't undo an arrival" {
+  var tuner = Tuner(limits, 0.001)
+  tuner.report_span(0, 2, [0])
+  tuner.report_span(0, 3, [1])
+  expect [0, 1, 2, 3].map(piece => tuner.fate_of(piece)) == [:arrived, :arrived, :lost, :lost]
+}
+
 test "a span that makes no sense is refused whole" {
   var tuner = Tuner(limits, 0.001)
   expect tuner.report_span(5, 4, []) fails :backward

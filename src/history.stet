@@ -91,6 +91,7 @@ pub fn History.record_span(edit self, first: PieceNumber, last: PieceNumber, arr
   claim if (old self).has_heard_span(first, last, arrived) { identical(self, old self) }
   claim @has_heard_all_of(old self)
   claim @only_adds_losses(old self, first, last, arrived)
+  claim if succeeds { @has_counted_span(old self, first, last, arrived) }
 
   if last < first { fail :backward }
   if arrived.first_where(piece => piece < first or piece > last) is some(stray) {
@@ -102,8 +103,13 @@ pub fn History.record_span(edit self, first: PieceNumber, last: PieceNumber, arr
   arrivals = Set.of(arrived)
   for piece in start..=last {
     invariant every done in start..piece { @has_heard(done, fate_in(arrived, done)) }
+    invariant @has_counted_span(old self, start, piece - 1, arrived)
 
     @record(piece, if arrivals.has(piece) { :arrived } else { :lost })
+  }
+
+  if start > first {
+    proof earlier_pieces_are_too_old(self, start, last)
   }
 }
 
@@ -146,12 +152,10 @@ pub spec fn History.is_too_old(self, piece: PieceNumber) -> Bool {
   }
 }
 
-// Only as much of a span's end as the history has room for is considered.
+// Whether repeating this span would add nothing. `has_counted_span` says what it recorded.
 pub spec fn History.has_heard_span(self, first: Int, last: Int, arrived: [Int]) -> Bool {
   every piece: PieceNumber {
-    if first <= piece <= last and last - piece < @capacity {
-      @has_heard(piece, fate_in(arrived, piece))
-    }
+    if first <= piece <= last { @has_heard(piece, fate_in(arrived, piece)) }
   }
 }
 
@@ -159,6 +163,27 @@ pub spec fn History.has_heard_all_of(self, before: History) -> Bool {
   @capacity == before.capacity and every piece: PieceNumber {
     every fate: Fate {
       if before.has_heard(piece, fate) { @has_heard(piece, fate) }
+    }
+  }
+}
+
+// Whether each piece that isn't too old to keep has the fate that this span should leave it with.
+pub spec fn History.has_counted_span(
+  self,
+  before: History,
+  first: Int,
+  last: Int,
+  arrived: [Int],
+) -> Bool {
+  every piece: PieceNumber {
+    if not @is_too_old(piece) {
+      if piece < first or piece > last {
+        @fate_of(piece) == before.fate_of(piece)
+      } else if arrived.has(piece) or before.fate_of(piece) == Fate.arrived {
+        @fate_of(piece) == Fate.arrived
+      } else {
+        @fate_of(piece) == Fate.lost
+      }
     }
   }
 }
@@ -180,4 +205,25 @@ pub spec fn History.only_adds_losses(
 
 spec fn fate_in(arrived: [Int], piece: Int) -> Fate {
   if arrived.has(piece) { :arrived } else { :lost }
+}
+
+// A run of reports that's as long as the capacity leaves no room for any piece before it.
+proof fn earlier_pieces_are_too_old(history: History, start: PieceNumber, last: PieceNumber) {
+  require last - start + 1 == history.capacity
+  require every piece in start..=last { history.has_heard(piece, :lost) }
+
+  claim every piece: PieceNumber {
+    if piece < start { history.is_too_old(piece) }
+  }
+
+  if every piece in start..=last { history.fates.has(piece) } {
+    run = range_list(start, last + 1)
+    kept = history.fates.entries().map(entry => Int(entry.key))
+    prove every piece: PieceNumber { history.fates.has(piece) == kept.has(piece) }
+    prove every piece in run { kept.has(piece) }
+    prove run.all_distinct(piece => piece)
+    pigeonhole(run, piece => piece, kept)
+    prove history.fates.size == history.capacity
+    prove every piece in kept { start <= piece }
+  }
 }
