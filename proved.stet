@@ -2,7 +2,8 @@
 
 import ./redundancy { Fate, PieceNumber, Plan, Tuner }
 
-// Every call that can change a Tuner.
+// The calls that can change a Tuner today. A method that's missing here still has to keep the
+// claims below the type Tuner, which are what these laws need of each call.
 pub type Call =
   | report(PieceNumber, Fate)
   | report_span(PieceNumber, PieceNumber, List<Int>)

@@ -55,6 +55,19 @@ pub type Tuner { pub readonly planner: Planner, history: History, under_way: Blo
 
   claim every pub method { identical(@planner, old @planner) }
 
+  // The laws in proved.stet rest on these rules, which any method that's added has to keep too.
+  // A block keeps its plan until it's finished, and a finished block stays so.
+  claim every pub method { @under_way.started >= old @under_way.started }
+  claim every pub method except [finish_block] {
+    every block: Int {
+      if (old self).has_started(block) { @plan_of(block) == (old self).plan_of(block) }
+    }
+  }
+
+  // A report that's been heard is never news again, and only a report changes what's recorded.
+  claim every pub method { @history.has_heard_all_of(old @history) }
+  claim every pub method except [report, report_span] { identical(@history, old @history) }
+
 // `target` is the greatest chance that a block may have of failing. The tuner learns from the
 // `memory` highest-numbered reports. More of them give a steadier fit, and fewer follow a change
 // sooner.
@@ -76,7 +89,12 @@ pub fn Tuner.new(limits: Limits, target: Chance, memory: Capacity = 10_000) -> T
 // only counts as lost if it's reported lost.
 pub fn Tuner.report(edit self, piece: PieceNumber, fate: Fate) -> ignorable Receipt {
   claim result == (old @history).receipt_for(piece, fate)
-  claim if not (old self).has_heard(piece, fate) { @fate_of(piece) == fate }
+  claim if (old self).has_heard(piece, fate) {
+    identical(self, old self)
+  } else {
+    @fate_of(piece) == fate
+  }
+
   claim every other: PieceNumber {
     if @fate_of(other) == Fate.lost {
       (old self).fate_of(other) == Fate.lost or (other == piece and fate is :lost)
