@@ -1,6 +1,6 @@
 // Laws about several calls. This file is only here for its proofs, and users can't import it.
 
-import ./redundancy { Fate, PieceNumber, Plan, Tuner }
+import ./redundancy { Channel, Fate, PieceNumber, Plan, Planner, Tuner, failure_chance }
 
 // The calls that can change a Tuner today. A method that's missing here still has to keep the
 // claims below the type Tuner, which are what these laws need of each call.
@@ -90,5 +90,14 @@ spec fn says_lost(call: Call, piece: PieceNumber) -> Bool {
     :report(reported, fate) => reported == piece and fate is :lost
     :report_span(first, last, arrived) => first <= piece <= last and not arrived.has(piece)
     :start_group(_) | :finish_block(_) => false
+  }
+}
+
+// A caller who checks a rating gets the same answer.
+pub proof fn a_rating_is_its_plans_failure_chance(planner: Planner, channel: Channel) {
+  claim if planner.ratings(channel) returns ratings {
+    every rating in ratings {
+      if failure_chance(channel, rating.plan) returns chance { rating.failure_chance == chance }
+    }
   }
 }

@@ -167,7 +167,11 @@ pub fn Tuner.finish_block(edit self, block: Int) -> ignorable Bool {
 }
 
 // Returns the chance that a block which is sent by this plan can't be rebuilt.
-pub fn failure_chance(model: Channel, plan: Plan) -> Chance { ratings.failure_chance(model, plan) }
+pub fn failure_chance(model: Channel, plan: Plan) -> Chance {
+  claim result == ratings.chance_by_recurrence(model, plan)
+
+  ratings.failure_chance(model, plan)
+}
 
 // The claims are written in terms of these definitions.
 

@@ -130,6 +130,15 @@ test "no block starts with a plan that's outside the limits" {
   expect tuner.plan_of(0) is none
 }
 
+test "a failure chance allows for the plan's depth" {
+  // Both copies of one piece have to be lost, and the second is sent `depth` pieces after the
+  // first.
+  (depth, expected) = each((1, 0.15625), (2, 0.109375), (3, 0.0859375), (65_535, 0.0625))
+  channel = Channel { loss_rate: 0.25, correlation: 0.5 }
+  chance = failure_chance(channel, Plan { block_size: 1, repair_count: 1, depth })
+  expect chance.is_near(expected, 1e-15)
+}
+
 test "blocks that are really sent fail about as often as the tuner said" {
   (loss_rate, mean_burst) = each((0.05, 6.0), (0.1, 1.5))
   var tuner = Tuner(limits, 0.02, memory: 100_000)

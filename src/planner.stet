@@ -2,7 +2,7 @@
 
 import ./channel { Chance, Channel }
 import ./plans { Limits, Plan, is_permitted }
-import ./ratings { Rating, in_rating_order, rate }
+import ./ratings { Rating, chance_by_recurrence, in_rating_order, rate }
 
 pub type Advice =
   // The cheapest plan that meets the target.
@@ -41,6 +41,10 @@ pub fn Planner.new(limits: Limits, target: Chance) -> Planner fails NoPlanFits {
 pub fn Planner.ratings(self, channel: Channel) -> List<Rating> {
   claim result.size > 0
   claim every rating in result { is_permitted(rating.plan, @limits) }
+  claim every rating in result {
+    rating.failure_chance == chance_by_recurrence(channel, rating.plan)
+  }
+
   claim every plan: Plan {
     if is_permitted(plan, @limits) { result.any(rating => rating.plan == plan) }
   }
