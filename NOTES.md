@@ -22,7 +22,7 @@ SPEC.md leaves these open. Each has the answer that the package gives today.
 - In the model, a good spell loses nothing and a burst loses everything. Losses that are spread more evenly than by chance are treated as independent.
 - With no reports, the plan offered is the safest one for a channel that loses 5% in bursts of about four.
 - If plans are equally close to an unreachable target, the cheaper is offered.
-- A target of 0 is unreachable on a fitted channel, since failure chances are overstated by up to 1e-250 to keep them from rounding to 0.
+- A target of 0 is unreachable on a channel that loses anything, as every fitted one does, since failure chances are overstated by up to 1e-250 to keep them from rounding to 0.
 - Once the memory is full, a report for a piece below all those that are kept is answered `:too_old`, and isn't counted.
 - The tuner doesn't know which pieces were sent, so it believes a report for any number. One from far ahead keeps its place in the memory until the real numbers pass it.
 - A span that runs backward, or lists an arrival outside itself, is refused and changes nothing.

@@ -4,7 +4,7 @@
 import ./channel { Chance, Channel, Fate, Step }
 import ./plans { Depth, Plan, RepairCount }
 
-// No chance on a lossy channel is allowed to dwindle to nothing, which overstates each by less than
+// No chance on a lossy channel is allowed to dwindle to nothing, which overstates each by up to
 // this. One that rounded to 0 would pass for a guarantee, and on the way there it would be a
 // subnormal float, which makes the arithmetic over ten times as slow.
 const negligible = 1e-250
@@ -67,7 +67,7 @@ fn Losses.new(channel: Channel, depth: Depth, most_repair: RepairCount) -> Losse
   claim result.follows_recurrence(channel)
 
   certain = Tail { arrived: 1.0 - channel.loss_rate, lost: channel.loss_rate }
-  least = negligible * channel.loss_rate
+  least = if channel.loss_rate > 0.0 { negligible } else { 0.0 }
   impossible = Tail { arrived: least * certain.arrived, lost: least * certain.lost }
   var at_least = List.filled(most_repair + 2, impossible)
   at_least[0] = certain
@@ -127,7 +127,7 @@ spec fn tail_after(channel: Channel, depth: Depth, pieces: Int, losses: Int) -> 
   }
 
   if pieces <= 0 {
-    least = negligible * channel.loss_rate
+    least = if channel.loss_rate > 0.0 { negligible } else { 0.0 }
     return Tail { arrived: least * (1.0 - channel.loss_rate), lost: least * channel.loss_rate }
   }
 

@@ -64,3 +64,12 @@ test "a plan gets the same rating in any company" (
     expect rating.failure_chance == failure_chance(channel, rating.plan)
   }
 }
+
+test "a channel that loses anything never gets a guarantee" (channel: Channel, depth: Depth) {
+  expect (failure_chance(channel, plan(1, 20, depth)) == 0.0) == (channel.loss_rate == 0.0)
+}
+
+test "the least of loss rates doesn't round to a guarantee" {
+  channel = Channel { loss_rate: each(1e-80, 5e-324), correlation: 0.0 }
+  expect 0.0 < failure_chance(channel, plan(1, 20, 1)) <= 1e-250
+}
