@@ -5,7 +5,7 @@ pub module
 
 import ./src/blocks { Blocks }
 import ./src/channel
-import ./src/fitting { fit }
+import ./src/fitting { fit, has_loss_rate_of }
 import ./src/history { History }
 import ./src/planner { advised_plan, is_right }
 import ./src/plans { is_permitted }
@@ -75,7 +75,9 @@ pub fn Tuner.new(limits: Limits, target: Chance, memory: Capacity = 10_000) -> T
     fails NoPlanFits {
   claim fails == every plan: Plan { not is_permitted(plan, limits) }
   claim if succeeds {
-    result.planner.limits == limits and result.planner.target == target
+    result.planner.limits == limits
+      and result.planner.target == target
+      and result.history.capacity == memory
   }
 
   claim if succeeds {
@@ -121,10 +123,18 @@ pub fn Tuner.report_span(edit self, first: PieceNumber, last: PieceNumber, arriv
 pub fn Tuner.fate_of(self, piece: PieceNumber) -> Fate? { @history.fate_of(piece) }
 
 // Counts the reports that the tuner remembers.
-pub fn Tuner.tally(self) -> Tally { @history.tally() }
+pub fn Tuner.tally(self) -> Tally {
+  claim result.arrived == @history.count_of(:arrived) and result.lost == @history.count_of(:lost)
+
+  @history.tally()
+}
 
 // Returns the model that fits those reports, or none if there aren't any.
-pub fn Tuner.channel(self) -> Channel? { fit(@history) }
+pub fn Tuner.channel(self) -> Channel? {
+  claim has_loss_rate_of(result, @history)
+
+  fit(@history)
+}
 
 // Fits the channel, rates every permitted plan on it, and says which to use.
 pub fn Tuner.advise(self) -> Advice {

@@ -70,6 +70,12 @@ test "hearing every report again leaves the advice as it was" {
   expect tuner.tally() == tally and tuner.advise() == advice
 }
 
+test "a tuner remembers 10,000 reports unless it's told otherwise" {
+  var tuner = Tuner(limits, 0.001)
+  tuner.report_span(0, 10_000, [])
+  expect tuner.tally() == Tally { arrived: 0, lost: 10_000 } and tuner.fate_of(0) is none
+}
+
 test "a long silence isn't a burst of losses" {
   var tuner = Tuner(limits, 0.001)
   for piece in 0..5_000 { tuner.report(piece, :arrived) }

@@ -25,6 +25,8 @@ data Guess { log_odds: F64, score: F64 }
 
 // Returns none if nothing has been reported.
 pub fn fit(history: History) -> Channel? {
+  claim has_loss_rate_of(result, history)
+
   tally = history.tally()
   if tally.arrived == 0 and tally.lost == 0 { return none }
 
@@ -35,8 +37,17 @@ pub fn fit(history: History) -> Channel? {
 }
 
 fn count_pairs(reports: [Report]) -> Map<Pair, Int> {
+  // Each report but the first is paired once, with the one before it and at their true distance.
+  claim every pair: Pair {
+    (result.get(pair) else 0) == range_list(1, reports.size).count(at => ends_at(pair, reports, at))
+  }
+
   var counts = Map<Pair, Int>()
   for at in 1..reports.size {
+    invariant every pair: Pair {
+      (counts.get(pair) else 0) == range_list(1, at).count(done => ends_at(pair, reports, done))
+    }
+
     (earlier, later) = (reports[at - 1], reports[at])
     distance = later.piece - earlier.piece
     counts.increment(Pair { distance, earlier: earlier.fate, later: later.fate })
@@ -95,3 +106,19 @@ fn channel_at(loss_rate: Chance, log_odds: F64) -> Channel {
 }
 
 fn as_chance(share: F64) -> Chance { Chance.of(share) else panic("a share is from 0 to 1") }
+
+// The claims are written in terms of these definitions.
+
+// Whether the loss rate comes from the reports alone. The correlation is left to the tests.
+pub spec fn has_loss_rate_of(fitted: Channel?, history: History) -> Bool {
+  (arrived, lost) = (history.count_of(:arrived), history.count_of(:lost))
+  channel = fitted else return arrived + lost == 0
+  arrived + lost > 0 and channel.loss_rate == (F64(lost) + 1.0) / (F64(lost) + F64(arrived) + 2.0)
+}
+
+spec fn ends_at(pair: Pair, reports: [Report], at: Int) -> Bool {
+  1 <= at < reports.size
+    and pair.distance == reports[at].piece - reports[at - 1].piece
+    and pair.earlier == reports[at - 1].fate
+    and pair.later == reports[at].fate
+}

@@ -35,10 +35,11 @@ pub data Tally { arrived: Int, lost: Int }
 
 // The capacity counts reports and not a span of numbers, so one stray report from far ahead can't
 // push out all the others.
-pub type History { capacity: Capacity, fates: SortedMap<PieceNumber, Fate> }
+pub type History { pub readonly capacity: Capacity, fates: SortedMap<PieceNumber, Fate> }
   claim @fates.is_valid() and @fates.size <= @capacity
 
 pub fn History.new(capacity: Capacity) -> History {
+  claim result.capacity == capacity
   claim every piece: PieceNumber {
     result.fate_of(piece) is none and not result.is_too_old(piece)
   }
@@ -47,7 +48,14 @@ pub fn History.new(capacity: Capacity) -> History {
 }
 
 // Returns none for a piece that hasn't been reported, or has been forgotten.
-pub fn History.fate_of(self, piece: PieceNumber) -> Fate? { try @fates.get(piece) }
+pub fn History.fate_of(self, piece: PieceNumber) -> Fate? {
+  // This ties the fates that the other claims speak of to the entries that are counted.
+  claim every fate: Fate {
+    (result == fate) == @fates.entries().any(entry => entry.key == piece and entry.value == fate)
+  }
+
+  try @fates.get(piece)
+}
 
 pub fn History.record(edit self, piece: PieceNumber, fate: Fate) -> ignorable Receipt {
   // A report is taken unless it's been heard before, and from then on it has been.
@@ -126,14 +134,17 @@ pub fn History.reports(self) -> List<Report> {
 }
 
 pub fn History.tally(self) -> Tally {
-  claim result.arrived == @fates.entries().count(entry => entry.value is :arrived)
-  claim result.lost == @fates.entries().count(entry => entry.value is :lost)
+  claim result.arrived == @count_of(:arrived) and result.lost == @count_of(:lost)
 
   fates = @fates.iter().map((_, fate) => fate)
   Tally { arrived: fates.count(fate => fate is :arrived), lost: fates.count(fate => fate is :lost) }
 }
 
 // The claims are written in terms of these definitions.
+
+pub spec fn History.count_of(self, fate: Fate) -> Int {
+  @fates.entries().count(entry => entry.value == fate)
+}
 
 // Whether this report is known already, is overruled by an arrival, or is too old to keep.
 pub spec fn History.has_heard(self, piece: PieceNumber, fate: Fate) -> Bool {
