@@ -1,4 +1,5 @@
 import random
+import ./plain_fit { plain_score }
 import ./simulated { Link }
 
 // Each character is one piece: "." arrived, "x" was lost, and "?" hasn't been reported.
@@ -78,10 +79,69 @@ fn expect_best_fit(reports: [(u8, Fate)]) {
   history.record(Int.max_value(), :lost)
   for (piece, fate) in reports { history.record(piece, fate) }
 
-  fitted = fit(history) else panic("there are reports")
-  pairs = count_pairs(history.reports())
-  for percent in 1..100 {
-    other = Channel { ..fitted, correlation: F64(percent) / 100.0 }
-    expect log_likelihood(other, pairs) <= log_likelihood(fitted, pairs) + 1e-9
+  var kept = List<(Int, Fate)>()
+  for piece in 0..256 {
+    if history.fate_of(piece) is some(fate) { kept.push((piece, fate)) }
   }
+
+  kept.push((Int.max_value(), :lost))
+  fitted = fit(history) else panic("there are reports")
+  best = plain_score(fitted.loss_rate, fitted.correlation, kept)
+  for percent in 1..100 {
+    expect plain_score(fitted.loss_rate, F64(percent) / 100.0, kept) <= best + 1e-9
+  }
+}
+
+// Reports of one fate, each of which comes 2^gap_bits pieces after the report before it.
+data Run { fate: Fate, size: RunSize, gap_bits: GapBits }
+
+type RunSize = Int where 1 <= it <= 12
+type GapBits = Int where 0 <= it <= 32
+type Runs = List<Run> where 1 <= it.size <= 8
+
+test "the fit is the best for gaps of any length" (runs: Runs) { expect_best_fit_of_runs(runs) }
+
+fn expect_best_fit_of_runs(runs: [Run]) {
+  var history = History(1_000), reports = List<(Int, Fate)>(), piece = 0
+  for run in runs {
+    for _ in 0..run.size {
+      piece += 1 << run.gap_bits
+      history.record(piece, run.fate)
+      reports.push((piece, run.fate))
+    }
+  }
+
+  fitted = fit(history) else panic("there are reports")
+  best = plain_score(fitted.loss_rate, fitted.correlation, reports)
+
+  // These odds go from about 2e-9 to 5e8. At the top, a float holds 1 - correlation to only seven
+  // digits, so a score has no more than that.
+  for power in -110..=110 {
+    odds = 1.2.powi(power)
+    expect plain_score(fitted.loss_rate, odds / (1.0 + odds), reports) <= best + 1e-6
+  }
+}
+
+test "long bursts are measured, up to hundreds of millions of pieces" {
+  // Each tenth of a burst has one report, and a good spell is as long as nine bursts.
+  burst = each(300, 5_000, 1_000_000, 300_000_000)
+  var history = History(Int.max_value())
+  for at in 0..10_000 {
+    history.record(at * burst / 10, if at % 100 < 90 { :arrived } else { :lost })
+  }
+
+  fitted = fit(history) else panic("there are reports")
+  expect fitted.mean_burst().is_near(F64(burst), 0.1 * F64(burst))
+}
+
+test "losses with long silences between them don't lengthen even a long burst" {
+  bursts = (".".repeat(900) + "x".repeat(100)).repeat(20)
+  close = fit_trace(bursts + ("?".repeat(20) + "x").repeat(30))
+  far = fit_trace(bursts + ("?".repeat(10_000) + "x").repeat(30))
+  expect close.mean_burst() > 110.0 and far.mean_burst().is_near(100.0, 3.0)
+}
+
+test "pieces that never keep their state leave only the imagined one that does" {
+  // Of 9,999 real steps and two imagined ones, one keeps the state.
+  expect fit_trace(".x".repeat(5_000)).correlation.is_near(1.0 / 10_001.0, 1e-9)
 }
