@@ -25,6 +25,13 @@ test "a new tuner promises nothing" {
   expect tuner.channel() is none and tuner.advise() is :unmeasured(_)
 }
 
+test "a new tuner offers the safest plan for a loss of 5% in bursts of about four" {
+  tight = Limits { ..limits, max_delay: each(6ms, 12ms, 24ms, 50ms, 100ms, 400ms) }
+  ratings = Planner(tight, 0.01).ratings(Channel { loss_rate: 0.05, correlation: 0.75 })
+  safest = ratings.min_by(rating => rating.failure_chance) else panic("some plan fits")
+  expect Tuner(tight, 0.01).advise() == :unmeasured(safest.plan)
+}
+
 test "limits that leave no plan are refused" {
   expect Tuner(Limits { ..limits, max_delay: 3ms }, 0.01) fails NoPlanFits {}
 }

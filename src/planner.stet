@@ -58,7 +58,9 @@ pub fn Planner.advise(self, channel: Channel?) -> Advice {
   claim if channel is some(known) {
     is_right(result, @ratings(known), @target)
   } else {
-    result is :unmeasured(_)
+    result is :unmeasured(cautious) and any rating in @ratings(assumed_channel) {
+      rating.plan == cautious and is_safest(rating, @ratings(assumed_channel))
+    }
   }
 
   known = channel else return :unmeasured(safest(@ratings(assumed_channel)).plan)
@@ -87,8 +89,7 @@ fn cheapest_adequate(ratings: [Rating], target: Chance) -> Rating? {
 fn safest(ratings: [Rating]) -> Rating {
   require ratings.size > 0
 
-  claim ratings.has(result)
-  claim every rating in ratings { result.failure_chance <= rating.failure_chance }
+  claim is_safest(result, ratings)
 
   var best = ratings[0]
   for rating in ratings {
@@ -123,18 +124,32 @@ pub spec fn advised_plan(advice: Advice) -> Plan {
 pub spec fn is_right(advice: Advice, ratings: [Rating], target: F64) -> Bool {
   match advice {
     :adequate(cheapest) => is_cheapest_adequate(cheapest, ratings, target)
-    :unreachable(closest) => ratings.has(closest)
-      and every rating in ratings { target < closest.failure_chance <= rating.failure_chance }
+    :unreachable(closest) => target < closest.failure_chance and is_safest(closest, ratings)
     :unmeasured(_) => false
   }
 }
 
 spec fn is_cheapest_adequate(chosen: Rating, ratings: [Rating], target: F64) -> Bool {
   ratings.has(chosen) and chosen.failure_chance <= target and every other in ratings {
-    if other.failure_chance <= target { has_no_more_overhead(chosen.plan, other.plan) }
+    if other.failure_chance <= target { costs_no_more(chosen, other) }
   }
 }
 
-spec fn has_no_more_overhead(a: Plan, b: Plan) -> Bool {
-  a.repair_count * b.block_size <= b.repair_count * a.block_size
+spec fn is_safest(chosen: Rating, ratings: [Rating]) -> Bool {
+  ratings.has(chosen) and every other in ratings {
+    chosen.failure_chance < other.failure_chance
+      or (chosen.failure_chance == other.failure_chance and costs_no_more(chosen, other))
+  }
+}
+
+// The order of cost that NOTES.md gives. A delay is in proportion to the pieces in a group.
+spec fn costs_no_more(a: Rating, b: Rating) -> Bool {
+  extra_overhead = a.plan.repair_count * b.plan.block_size - b.plan.repair_count * a.plan.block_size
+  extra_pieces = a.plan.depth * (a.plan.block_size + a.plan.repair_count)
+    - b.plan.depth * (b.plan.block_size + b.plan.repair_count)
+
+  if extra_overhead != 0 { return extra_overhead < 0 }
+  if extra_pieces != 0 { return extra_pieces < 0 }
+  a.failure_chance < b.failure_chance
+    or (a.failure_chance == b.failure_chance and a.plan.depth <= b.plan.depth)
 }

@@ -11,6 +11,8 @@ const roomy = Limits {
 
 const bursty = Channel { loss_rate: 0.02, correlation: 0.7 }
 
+expect assumed_channel.loss_rate == 0.05 and assumed_channel.mean_burst().is_near(4.0, 0.25)
+
 fn summary(limits: Limits, target: Chance, channel: Channel?) -> Text {
   match Planner(limits, target).advise(channel) {
     :adequate(rating) => "adequate: {rating.plan}"
