@@ -1,6 +1,7 @@
 // Laws about several calls. This file is only here for its proofs, and users can't import it.
 
 import ./redundancy { Channel, Fate, PieceNumber, Plan, Planner, Tuner, failure_chance }
+import ./src/planner { advised_plan }
 
 // The calls that can change a Tuner today. A method that's missing here still has to keep the
 // claims below the type Tuner, which are what these laws need of each call.
@@ -94,10 +95,34 @@ spec fn says_lost(call: Call, piece: PieceNumber) -> Bool {
 }
 
 // A caller who checks a rating gets the same answer.
-pub proof fn a_rating_is_its_plans_failure_chance(planner: Planner, channel: Channel) {
-  claim if planner.ratings(channel) returns ratings {
+pub proof fn a_rating_is_its_plans_failure_chance(chooser: Planner, channel: Channel) {
+  claim if chooser.ratings(channel) returns ratings {
     every rating in ratings {
       if failure_chance(channel, rating.plan) returns chance { rating.failure_chance == chance }
+    }
+  }
+}
+
+// These are the harms that advice must never do, in terms of the calls that a user would check it
+// with.
+pub proof fn advice_is_never_late(tuner: Tuner) {
+  spec limits = tuner.planner.limits
+
+  claim if tuner.advise() returns advice {
+    advised_plan(advice).delay(limits.piece_interval) <= limits.max_delay
+  }
+}
+
+pub proof fn advice_is_never_wrong_about_the_target(tuner: Tuner, plan: Plan) {
+  require tuner.planner.limits.permits(plan)
+
+  claim if tuner.channel() returns some(fitted)
+      and tuner.advise() returns advice
+      and failure_chance(fitted, plan) returns chance {
+    if chance <= tuner.planner.target {
+      advice is :adequate(_)
+    } else {
+      advice is :unreachable(_) or advised_plan(advice) != plan
     }
   }
 }

@@ -2,7 +2,7 @@
 
 import ./channel { Chance, Channel }
 import ./plans { Limits, Plan, is_permitted }
-import ./ratings { Rating, chance_by_recurrence, in_rating_order, rate }
+import ./ratings { Rating, chance_by_recurrence, in_rating_order, is_in_rating_order, rate }
 
 pub type Advice =
   // The cheapest plan that meets the target.
@@ -25,7 +25,7 @@ const assumed_channel = Channel { loss_rate: 0.05, correlation: 0.75 }
 
 // `target` is the greatest chance that a block may have of failing.
 pub type Planner { pub readonly limits: Limits, pub readonly target: Chance, plans: List<Plan> }
-  claim @plans.size > 0
+  claim @plans.size > 0 and is_in_rating_order(@plans)
   claim every plan: Plan { @plans.has(plan) == is_permitted(plan, @limits) }
 
 pub fn Planner.new(limits: Limits, target: Chance) -> Planner fails NoPlanFits {

@@ -48,7 +48,7 @@ pub fn rate(channel: Channel, plans: [Plan]) -> List<Rating> {
 
 // In this order, each plan carries on from the work that was done for the one before.
 pub fn in_rating_order(plans: [Plan]) -> List<Plan> {
-  claim is_permutation(result, plans)
+  claim is_permutation(result, plans) and is_in_rating_order(result)
 
   plans.sorted_by(plan => (plan.depth, plan.pieces_per_block()))
 }
@@ -146,4 +146,11 @@ spec fn Losses.follows_recurrence(self, channel: Channel) -> Bool {
   @pieces >= 0
     and identical(@step, channel.step(@depth))
     and every n, tail in @at_least { identical(tail, tail_after(channel, @depth, @pieces, n)) }
+}
+
+pub spec fn is_in_rating_order(plans: [Plan]) -> Bool {
+  every at in 1..plans.size {
+    (plans[at - 1].depth, plans[at - 1].pieces_per_block())
+      <= (plans[at].depth, plans[at].pieces_per_block())
+  }
 }
