@@ -83,6 +83,17 @@ test "a tuner remembers 10,000 reports unless it's told otherwise" {
   expect tuner.tally() == Tally { arrived: 0, lost: 10_000 } and tuner.fate_of(0) is none
 }
 
+test "the fitted channel comes from all that's remembered" {
+  // There are 18 bursts of 1,000 pieces, and then 4 of 500.
+  var tuner = Tuner(limits, 0.001, memory: 200_000)
+  for piece in 0..200_000 {
+    burst = if piece < 180_000 { 1_000 } else { 500 }
+    tuner.report(piece, if (piece / burst) % 10 == 5 { :lost } else { :arrived })
+  }
+
+  expect tuner.channel() is some(fitted) and fitted.mean_burst().is_near(20_000.0 / 22.0, 30.0)
+}
+
 test "a long silence isn't a burst of losses" {
   var tuner = Tuner(limits, 0.001)
   for piece in 0..5_000 { tuner.report(piece, :arrived) }
@@ -139,7 +150,8 @@ test "finishing a block says whether it was under way" {
 test "no block starts with a plan that's outside the limits" {
   var tuner = Tuner(Limits { ..limits, max_delay: 100ms }, 0.001)
   (block_size, repair_count, depth) = each((4, 3, 1), (16, 0, 8), (5, 0, 1))
-  expect tuner.start_group(Plan { block_size, repair_count, depth }) fails NotPermitted { .. }
+  plan = Plan { block_size, repair_count, depth }
+  expect tuner.start_group(plan) fails NotPermitted { plan: refused } and refused == plan
   expect tuner.plan_of(0) is none
 }
 

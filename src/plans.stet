@@ -25,6 +25,13 @@ pub fn Plan.overhead(self) -> F64 { F64(@repair_count) / F64(@block_size) }
 
 // The time that it takes to send one group.
 pub fn Plan.delay(self, piece_interval: Interval) -> Duration {
+  // It's exact whenever a Duration can hold it.
+  claim every exact: Duration {
+    if exact.micros() == piece_interval.micros() * @depth * (@block_size + @repair_count) {
+      result == exact
+    }
+  }
+
   piece_interval * @pieces_per_group()
 }
 
