@@ -28,6 +28,8 @@ pub fn a_block_keeps_its_plan(edit tuner: Tuner, block: Int, calls: [Call]) {
 
   for at, call in calls {
     invariant tuner.has_started(block)
+
+    // The law holds of the calls that have been made so far.
     invariant tuner.plan_of(block)
       == if calls[..at].has(:finish_block(block)) { none } else { (old tuner).plan_of(block) }
 

@@ -231,10 +231,6 @@ proof fn earlier_pieces_are_too_old(history: History, start: PieceNumber, last: 
     run = range_list(start, last + 1)
     kept = history.fates.entries().map(entry => Int(entry.key))
     prove every piece: PieceNumber { history.fates.has(piece) == kept.has(piece) }
-    prove every piece in run { kept.has(piece) }
-    prove run.all_distinct(piece => piece)
     pigeonhole(run, piece => piece, kept)
-    prove history.fates.size == history.capacity
-    prove every piece in kept { start <= piece }
   }
 }

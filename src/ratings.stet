@@ -81,10 +81,9 @@ fn Losses.lengthen_to(edit self, pieces: Int, channel: ProofOnly<Channel>) {
   claim @at_least.size == (old @at_least).size
 
   for done in @pieces..pieces {
-    invariant every n, tail in @at_least { identical(tail, tail_after(channel, @depth, done, n)) }
-
     // Going down leaves the entry below as it was before this piece. Entry 0 never changes.
     for n in reverse 1..@at_least.size {
+      // The entries from `n` up have taken in this piece, and those below haven't yet.
       invariant every m, tail in @at_least {
         identical(tail, tail_after(channel, @depth, if m < n { done } else { done + 1 }, m))
       }
