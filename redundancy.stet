@@ -103,6 +103,10 @@ pub fn Tuner.report(edit self, piece: PieceNumber, fate: Fate) -> ignorable Rece
     }
   }
 
+  claim every other: PieceNumber {
+    other == piece or @history.is_too_old(other) or @fate_of(other) == (old self).fate_of(other)
+  }
+
   @history.record(piece, fate)
 }
 
