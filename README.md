@@ -70,16 +70,36 @@ demo/main.stet is a whole sender on a simulated link whose losses change. Build 
 With the default memory and a few hundred plans, a report takes under 0.1 µs and `advise` about 0.2 ms. With two million plans, `advise` takes about 0.1 s, and the longest block (65,535 + 65,535) takes about 7 s to rate.
 
 ## What's proved
-- Every plan that's advised, or that a block starts with, is within the overhead and delay limits and uses only the numbers that you listed.
-- Every permitted plan is rated. Going by those ratings, an adequate plan meets the target and no plan that meets it has less overhead. The target is called unreachable only if no plan meets it, and then the closest plan is given. Calculating the ratings is only tested.
-- A block keeps the plan it started with until it's finished, whatever else is called, and never has one again.
-- A group's sending order puts each block's pieces `depth` apart.
+**Plans**
+- Every plan that's advised, or that a block starts with, is within the overhead and delay limits and uses only the numbers that you listed. A tuner is refused only if no plan fits, and a group only if its plan doesn't.
+- Every permitted plan is rated, and its rating is what `failure_chance` gives for that plan and channel. Both equal a plain recurrence, in floats, that rates one plan at a time. That the recurrence gives the true chance is only tested.
+- Going by those ratings, an adequate plan meets the target, and no plan that meets it is cheaper. The target is called unreachable exactly when no plan meets it, and then the closest plan is given. Ties are broken as NOTES.md says.
+
+**Blocks**
+- A block keeps the plan it started with until it's finished, whatever else is called, and never has one again. `finish_block` forgets just that block, and says truly whether it was under way.
+- A group's sending order has each piece of its blocks, and puts each block's pieces `depth` apart.
+
+**Reports**
 - Repeating a report or a span changes nothing, whatever was called in between.
-- A piece is only recorded as lost if a report said so. The tally, and the list of reports that the fit reads, come from just those records. The fit's arithmetic is only tested.
-- No index or integer arithmetic can fail. Three panics remain, which are checked at run time: two that a calculated chance is from 0 to 1, and one that fewer than 2^56 blocks have been started. A number that you pass, such as a depth or a target, is checked against its type's range as it comes in.
+- A piece is only recorded as lost if a report said so.
+- A report or a span gives each of its pieces the fate that it says, unless the piece is known to have arrived or is too old to keep. Any other piece stays as it was, unless it's now too old. A piece is too old only if `memory` later ones are kept.
+- A report's receipt says what became of it. A span is refused only if it runs backward or lists an arrival outside itself, and then nothing changes.
+- The tally and the fitted loss rate come from just the reports that are kept. `count_pairs`, which prepares reports for the fit of the correlation, pairs each with the one before, at their true distance. The rest of that fit is only tested.
+
+No index or integer arithmetic can fail.
+
+### Where the proofs stop
+- The claims are about calls that return. The two about advice, on `Planner.advise` and `Tuner.advise`, also assume that `Planner.ratings` and `Tuner.channel` return. Advising makes those calls itself, and they could only end early by running out of memory, or by one of the two panics about chances below.
+- The recurrence shares `Channel.step` with the code. That gives the chances for two pieces some distance apart, and is only tested.
+- "Whatever else is called" is proved for any sequence of today's calls, which `Call` in proved.stet lists. A public method that's added to Tuner has to prove the claims below that type, so it can't change a block's plan or what's recorded. A plain function in redundancy.stet that edited a Tuner's fields would be outside both, and there's none. Nor do they cover replacing a Tuner with another, such as an earlier copy.
+
+## What's checked at run time
+- Three panics remain: two that a calculated chance is from 0 to 1, and one that fewer than 2^56 blocks have been started.
+- A number that you pass, such as a depth or a target, is checked against its type's range as it comes in.
 
 ## What's only tested
-- Failure chances, against a sum over every pattern of losses, and against blocks sent over a simulated channel.
-- The fit, on simulated channels with all or only some of their pieces reported.
-- How ties between plans are broken, against a plain sort of all the plans.
+- Failure chances, against a sum over every pattern of losses, and against blocks sent over a simulated channel. A chance is 0 only on a channel that loses nothing.
+- That the fitted correlation is the best one, against a score that shares no code with the fit, with gaps of up to billions of pieces between reports. It's found by a numerical search.
+- That the fit finds a simulated channel with all or only some of its pieces reported, and measures bursts of up to 300 million pieces.
+- Which plan a Tuner offers before it has any reports.
 - That the order of the reports doesn't matter, and that a span equals a report for each of its pieces.
