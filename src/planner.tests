@@ -98,3 +98,9 @@ test "the advice is the first of all the permitted plans, sorted by cost" {
 
   expect Planner(limits, target).advise(channel) == expected
 }
+
+test "a number that's listed twice doesn't get its plans rated twice" {
+  limits = Limits { ..roomy, block_sizes: [8, 8], repair_counts: [1, 1], depths: [2, 1, 2] }
+  expect Planner(limits, 0.1).ratings(bursty).map(rating => "{rating.plan}")
+    == ["8+1 at depth 1", "8+1 at depth 2"]
+}
