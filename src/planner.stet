@@ -27,6 +27,7 @@ const assumed_channel = Channel { loss_rate: 0.05, correlation: 0.75 }
 pub type Planner { pub readonly limits: Limits, pub readonly target: Chance, plans: List<Plan> }
   claim @plans.size > 0 and is_in_rating_order(@plans)
   claim every plan: Plan { @plans.has(plan) == is_permitted(plan, @limits) }
+  claim @plans.all_distinct(plan => plan)
 
 pub fn Planner.new(limits: Limits, target: Chance) -> Planner fails NoPlanFits {
   claim fails == every plan: Plan { not is_permitted(plan, limits) }
@@ -39,7 +40,7 @@ pub fn Planner.new(limits: Limits, target: Chance) -> Planner fails NoPlanFits {
 
 // Returns the failure chance of each permitted plan.
 pub fn Planner.ratings(self, channel: Channel) -> List<Rating> {
-  claim result.size > 0
+  claim result.size > 0 and result.all_distinct(rating => rating.plan)
   claim every rating in result { is_permitted(rating.plan, @limits) }
   claim every rating in result {
     rating.failure_chance == chance_by_recurrence(channel, rating.plan)

@@ -57,9 +57,10 @@ pub fn Limits.permits(self, plan: Plan) -> Bool {
     and @can_afford(plan)
 }
 
-// Returns every plan that these limits permit.
+// Returns every plan that these limits permit, once each.
 pub fn Limits.plans(self) -> List<Plan> {
   claim every plan: Plan { result.has(plan) == is_permitted(plan, self) }
+  claim result.all_distinct(plan => plan)
 
   var plans = List<Plan>()
   for depth in @depths { plans.append(@plans_at(depth)) }
