@@ -62,8 +62,16 @@ pub fn Limits.plans(self) -> List<Plan> {
   claim every plan: Plan { result.has(plan) == is_permitted(plan, self) }
   claim result.all_distinct(plan => plan)
 
+  depths = ascending(@depths)
   var plans = List<Plan>()
-  for depth in @depths { plans.append(@plans_at(depth)) }
+  for at, depth in depths {
+    invariant plans.all_distinct(plan => plan)
+    invariant every plan: Plan {
+      plans.has(plan) == (depths[..at].has(plan.depth) and is_permitted_at_its_depth(plan, self))
+    }
+
+    plans.append(@plans_at(depth))
+  }
 
   plans
 }
@@ -73,11 +81,56 @@ fn Limits.plans_at(self, depth: Depth) -> List<Plan> {
     result.has(plan) == (plan.depth == depth and is_permitted_at_its_depth(plan, self))
   }
 
-  @block_sizes.flat_map(block_size => {
-    @repair_counts
-      .map(repair_count => Plan { block_size, repair_count, depth })
-      .filter(plan => @can_afford(plan))
-  })
+  claim result.all_distinct(plan => plan)
+
+  (block_sizes, repair_counts) = (ascending(@block_sizes), ascending(@repair_counts))
+  var plans = List<Plan>()
+  for at, block_size in block_sizes {
+    invariant plans.all_distinct(plan => plan)
+    invariant every plan: Plan {
+      plans.has(plan)
+        == (plan.depth == depth
+          and block_sizes[..at].has(plan.block_size)
+          and repair_counts.has(plan.repair_count)
+          and is_within_limits(plan, self))
+    }
+
+    plans.append(@plans_of(block_size, repair_counts, depth))
+  }
+
+  plans
+}
+
+fn Limits.plans_of(
+  self,
+  block_size: BlockSize,
+  repair_counts: [RepairCount],
+  depth: Depth,
+) -> List<Plan> {
+  proved require repair_counts.strictly_sorted((a, b) => a < b)
+
+  claim result.all_distinct(plan => plan)
+  claim every plan: Plan {
+    result.has(plan)
+      == (plan.block_size == block_size
+        and plan.depth == depth
+        and repair_counts.has(plan.repair_count)
+        and is_within_limits(plan, self))
+  }
+
+  repair_counts
+    .map(repair_count => Plan { block_size, repair_count, depth })
+    .filter(plan => @can_afford(plan))
+}
+
+// Returns each of the numbers once, from the least up.
+fn ascending<T: Copy + Ordered>(numbers: [T]) -> List<T> {
+  claim every number: T { result.has(number) == numbers.has(number) }
+  claim result.strictly_sorted((a, b) => a < b)
+
+  var sorted = numbers.sorted()
+  sorted.dedup()
+  sorted
 }
 
 // This multiplies in 128 bits, since a Duration would stop at its largest value and seem to fit.
