@@ -37,3 +37,18 @@ test "a delay that's too long for a Duration doesn't fit" {
   longest = Duration.from_seconds(Int.max_value())
   expect Limits { ..limits(Int.max_value(), longest), piece_interval: longest }.plans() == []
 }
+
+// For an encoder that can do anything, so that only the overhead and the delay limit the plans.
+fn any_numbers(max_overhead_percent: Percent, max_delay: Duration) -> Limits {
+  Limits {
+    ..limits(max_overhead_percent, max_delay),
+    block_sizes: List.filled_by(65_535, at => at + 1),
+    repair_counts: List.filled_by(65_536, count => count),
+    depths: List.filled_by(65_535, at => at + 1),
+  }
+}
+
+test "a short delay leaves few plans to list, however many numbers there are" {
+  expect any_numbers(50, 3ms).plans()
+    == [plan(1, 0, 1), plan(2, 0, 1), plan(2, 1, 1), plan(3, 0, 1), plan(1, 0, 2), plan(1, 0, 3)]
+}
