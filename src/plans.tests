@@ -52,3 +52,22 @@ test "a short delay leaves few plans to list, however many numbers there are" {
   expect any_numbers(50, 3ms).plans()
     == [plan(1, 0, 1), plan(2, 0, 1), plan(2, 1, 1), plan(3, 0, 1), plan(1, 0, 2), plan(1, 0, 3)]
 }
+
+// Which plans are listed is proved. This is about the time: trying every pair from two of these
+// lists would take billions of steps.
+test "listing takes time for the plans that fit, whatever rules out the rest" {
+  patient = any_numbers(100, 1_000_000h)
+  (wide, count) = each(
+    (any_numbers(100, 0s), 0),
+    (any_numbers(0, 10ms), 27),
+    (Limits { ..any_numbers(100, 65_535ms), depths: [65_535] }, 1),
+    (Limits { ..any_numbers(100, 65_535ms), block_sizes: [65_535] }, 1),
+    (Limits { ..any_numbers(Int.max_value(), 65_536ms), repair_counts: [65_535] }, 1),
+    (Limits { ..patient, repair_counts: [65_535] }, 65_535),
+    (Limits { ..patient, max_overhead_percent: 0, depths: [1] }, 65_535),
+    (Limits { ..patient, max_overhead_percent: 0, block_sizes: [1] }, 65_535),
+    (Limits { ..patient, depths: [] }, 0),
+  )
+
+  expect wide.plans().size == count
+}
