@@ -57,31 +57,61 @@ pub fn Limits.permits(self, plan: Plan) -> Bool {
     and @can_afford(plan)
 }
 
-// Returns every plan that these limits permit, once each.
+// Returns every plan that these limits permit, once each. Long lists have trillions of
+// combinations, so this stops at the limits instead of trying them all.
 pub fn Limits.plans(self) -> List<Plan> {
   claim every plan: Plan { result.has(plan) == is_permitted(plan, self) }
   claim result.all_distinct(plan => plan)
 
   depths = ascending(@depths)
-  var plans = List<Plan>()
+  shallowest = depths.first() else return []
+  var plans = List<Plan>(), fitting = @plans_at(shallowest)
   for at, depth in depths {
+    invariant are_all_at(fitting, depths[max(at - 1, 0)], self)
     invariant plans.all_distinct(plan => plan)
     invariant every plan: Plan {
       plans.has(plan) == (depths[..at].has(plan.depth) and is_permitted_at_its_depth(plan, self))
     }
 
-    plans.append(@plans_at(depth))
+    fitting = @deepen(fitting, proof_only(depths[max(at - 1, 0)]), depth)
+    plans.extend(fitting)
   }
 
   plans
 }
 
-fn Limits.plans_at(self, depth: Depth) -> List<Plan> {
-  claim every plan: Plan {
-    result.has(plan) == (plan.depth == depth and is_permitted_at_its_depth(plan, self))
+// Returns the plans that fit at `to`, given those that fit at `from`. Going deeper only adds delay,
+// so there can't be any others.
+fn Limits.deepen(self, plans: [Plan], from: ProofOnly<Depth>, to: Depth) -> List<Plan> {
+  proved require from <= to and are_all_at(plans, from, self)
+
+  claim are_all_at(result, to, self)
+
+  var deeper = List<Plan>()
+  for at, shallow in plans {
+    invariant deeper.all_distinct(plan => plan)
+    invariant every plan: Plan {
+      deeper.has(plan)
+        == (plan.depth == to
+          and plans[..at].has(Plan { ..plan, depth: from })
+          and is_within_limits(plan, self))
+    }
+
+    plan = Plan { ..shallow, depth: to }
+    if @can_afford(plan) { deeper.push(plan) }
   }
 
-  claim result.all_distinct(plan => plan)
+  prove every plan: Plan {
+    if plan.depth == to and is_within_limits(plan, self) {
+      is_within_limits(Plan { ..plan, depth: from }, self)
+    }
+  }
+
+  deeper
+}
+
+fn Limits.plans_at(self, depth: Depth) -> List<Plan> {
+  claim are_all_at(result, depth, self)
 
   (block_sizes, repair_counts) = (ascending(@block_sizes), ascending(@repair_counts))
   var plans = List<Plan>()
@@ -118,9 +148,16 @@ fn Limits.plans_of(
         and is_within_limits(plan, self))
   }
 
-  repair_counts
-    .map(repair_count => Plan { block_size, repair_count, depth })
-    .filter(plan => @can_afford(plan))
+  var plans = List<Plan>()
+  for repair_count in repair_counts {
+    plan = Plan { block_size, repair_count, depth }
+
+    // More repair would only add overhead and delay.
+    if not @can_afford(plan) { break }
+    plans.push(plan)
+  }
+
+  plans
 }
 
 // Returns each of the numbers once, from the least up.
@@ -145,6 +182,13 @@ fn Limits.can_afford(self, plan: Plan) -> Bool {
 
 pub spec fn is_permitted(plan: Plan, limits: Limits) -> Bool {
   limits.depths.has(plan.depth) and is_permitted_at_its_depth(plan, limits)
+}
+
+// Whether these are all the plans that fit at this depth, once each.
+spec fn are_all_at(plans: [Plan], depth: Depth, limits: Limits) -> Bool {
+  plans.all_distinct(plan => plan) and every plan: Plan {
+    plans.has(plan) == (plan.depth == depth and is_permitted_at_its_depth(plan, limits))
+  }
 }
 
 spec fn is_permitted_at_its_depth(plan: Plan, limits: Limits) -> Bool {
