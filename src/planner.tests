@@ -104,3 +104,12 @@ test "a number that's listed twice doesn't get its plans rated twice" {
   expect Planner(limits, 0.1).ratings(bursty).map(rating => "{rating.plan}")
     == ["8+1 at depth 1", "8+1 at depth 2"]
 }
+
+test "rounding doesn't decide the advice for pieces that are sent alone" {
+  // With no repair, one piece fails at the loss rate, and interleaving can't change that.
+  alone = Limits { ..roomy, block_sizes: [1], repair_counts: [0] }
+  channel = Channel { loss_rate: 0.1, correlation: 0.8 }
+  expect summary(Limits { ..alone, depths: [1] }, 0.1, channel) == "adequate: 1+0 at depth 1"
+  expect summary(alone, 0.1, channel) == "adequate: 1+0 at depth 1"
+  expect summary(alone, 0.001, channel) == "unreachable: 1+0 at depth 1"
+}
