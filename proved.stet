@@ -1,6 +1,6 @@
 // Laws about several calls. This file is only here for its proofs, and users can't import it.
 
-import ./redundancy { Channel, Fate, PieceNumber, Plan, Planner, Tuner, failure_chance }
+import ./redundancy { Channel, Depth, Fate, PieceNumber, Plan, Planner, Tuner, failure_chance }
 import ./src/planner { advised_plan }
 
 // The calls that can change a Tuner today. A method that's missing here still has to keep the
@@ -102,6 +102,16 @@ pub proof fn a_rating_is_its_plans_failure_chance(chooser: Planner, channel: Cha
     every rating in ratings {
       if failure_chance(channel, rating.plan) returns chance { rating.failure_chance == chance }
     }
+  }
+}
+
+// Interleaving can't help a block of one piece, so not even rounding may make it seem to.
+pub proof fn depth_is_nothing_to_one_piece(channel: Channel, depth: Depth) {
+  spec flat = Plan { block_size: 1, repair_count: 0, depth: 1 }
+
+  claim if failure_chance(channel, flat) returns chance
+      and failure_chance(channel, Plan { ..flat, depth }) returns interleaved {
+    chance == interleaved
   }
 }
 

@@ -73,3 +73,9 @@ test "the least of loss rates doesn't round to a guarantee" {
   channel = Channel { loss_rate: each(1e-80, 5e-324), correlation: 0.0 }
   expect 0.0 < failure_chance(channel, plan(1, 20, 1)) <= 1e-250
 }
+
+// Adding 1e-250, which NOTES.md allows for, changes no loss rate above about 1e-234.
+test "one piece alone fails at exactly the loss rate" (channel: Channel, depth: Depth) {
+  chance = failure_chance(channel, plan(1, 0, depth))
+  expect channel.loss_rate <= chance <= channel.loss_rate + 1e-250
+}
