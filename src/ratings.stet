@@ -62,7 +62,8 @@ type Losses { depth: Depth, step: Step, pieces: Int, at_least: List<Tail> }
 // A chance, split by the fate of the latest piece.
 data Tail { arrived: F64, lost: F64 }
 
-// A block may start at any moment, so the piece before it is lost at the long-run rate.
+// Starts with a block's first piece. A block may start at any moment, so that piece is lost at the
+// long-run rate.
 fn Losses.new(channel: Channel, depth: Depth, most_repair: RepairCount) -> Losses {
   claim result.follows_recurrence(channel)
 
@@ -71,7 +72,8 @@ fn Losses.new(channel: Channel, depth: Depth, most_repair: RepairCount) -> Losse
   impossible = Tail { arrived: least * certain.arrived, lost: least * certain.lost }
   var at_least = List.filled(most_repair + 2, impossible)
   at_least[0] = certain
-  Losses { depth, step: channel.step(depth), pieces: 0, at_least }
+  at_least[1].lost = channel.loss_rate
+  Losses { depth, step: channel.step(depth), pieces: 1, at_least }
 }
 
 fn Losses.lengthen_to(edit self, pieces: Int, channel: ProofOnly<Channel>) {
@@ -125,9 +127,10 @@ spec fn tail_after(channel: Channel, depth: Depth, pieces: Int, losses: Int) -> 
     return Tail { arrived: 1.0 - channel.loss_rate, lost: channel.loss_rate }
   }
 
-  if pieces <= 0 {
+  if pieces <= 1 {
     least = if channel.loss_rate > 0.0 { negligible } else { 0.0 }
-    return Tail { arrived: least * (1.0 - channel.loss_rate), lost: least * channel.loss_rate }
+    lost = if losses == 1 { channel.loss_rate } else { least * channel.loss_rate }
+    return Tail { arrived: least * (1.0 - channel.loss_rate), lost }
   }
 
   step = channel.step(depth)
@@ -142,7 +145,7 @@ spec fn tail_after(channel: Channel, depth: Depth, pieces: Int, losses: Int) -> 
 }
 
 spec fn Losses.follows_recurrence(self, channel: Channel) -> Bool {
-  @pieces >= 0
+  @pieces >= 1
     and identical(@step, channel.step(@depth))
     and every n, tail in @at_least { identical(tail, tail_after(channel, @depth, @pieces, n)) }
 }
