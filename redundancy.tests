@@ -120,6 +120,7 @@ test "a span that makes no sense is refused whole" {
   var tuner = Tuner(limits, 0.001)
   expect tuner.report_span(5, 4, []) fails :backward
   expect tuner.report_span(0, 4, [0, 1, 5]) fails :arrival_outside(5)
+  expect tuner.report_span(0, 4, [0, 7, 1]) fails :arrival_outside(7)
   expect tuner.report_span(0, 4, [-1]) fails :arrival_outside(-1)
   expect tuner.channel() is none
 }

@@ -79,3 +79,13 @@ test "one piece alone fails at exactly the loss rate" (channel: Channel, depth: 
   chance = failure_chance(channel, plan(1, 0, depth))
   expect channel.loss_rate <= chance <= channel.loss_rate + 1e-250
 }
+
+// A rating panics if it comes to a negative number or NaN, and no proof rules that out.
+test "a channel at the edge of what floats hold can be rated" {
+  edges = [-0.0, 0.0, 5e-324, 1e-300, 1e-17, 0.5, 1.0 - F64.epsilon() / 2.0, 1.0]
+  channel = Channel { loss_rate: each(edges), correlation: each(edges) }
+  for depth in [1, 2, 65_535] {
+    chances = [0, 1, 200].map(repair => failure_chance(channel, plan(3, repair, depth)))
+    expect chances.all(chance => (chance == 0.0) == (channel.loss_rate == 0.0))
+  }
+}
