@@ -1,8 +1,13 @@
 # Notes
 
 ## Open questions
-SPEC.md leaves these open. Each has the answer that the package gives today.
+SPEC.md leaves these open. Each has the answer that the package gives today. In the first three, that answer can call a plan adequate that misses the target by far. Their figures are from simulated links, with the README's limits and its target of 0.1%.
 
+- **What if losses are reported later than arrivals, or never?** Pieces with no report are taken to be like the others, so the channel looks cleaner than it is. On a link that loses 3%, with losses reported 5,000 pieces late, 0.6% of blocks fail. At 11,000 late, every loss is too old to keep, the advice is no repair, and 9.5% fail. The alternative is to learn only from pieces up to a number that the caller says is settled.
+- **What if a burst loses only some of its pieces, or a good spell loses a few?** In the model, a good spell loses nothing and a burst loses everything, so such bursts seem short. If bursts of 30 lose half of their pieces, a plan that's rated at 0.05% fails 4.4% of blocks. The alternative is a loss rate for each state (Gilbert-Elliott), which needs more reports and a slower fit.
+- **What if reports are too far apart to show the bursts?** The fit then gives bursts of about two pieces, and the advice doesn't say that this is a guess. With each 100th piece reported and bursts of 20, a plan that's rated at 0.07% fails 4.8% of blocks. The alternative is to answer `:unmeasured`, or to assume the longest bursts that the reports allow.
+- **Should a report for a piece that was never sent be believed?** It is, since the tuner doesn't know which were sent. One from far ahead keeps its place in the memory until the real numbers pass it. So one span with a corrupt end can fill the memory with losses, and make every real report too old from then on. The alternative is for the caller to say how far it has sent.
+- **May a Tuner be copied?** Yes, like any value. The copies then give out the same block numbers, so putting back an earlier one can give a block another plan. The alternative is a `unique type`, which a caller couldn't copy even to try something out.
 - **What is "cheapest"?** The least overhead, which is repair pieces per data piece. Ties go to the shorter delay, then the lower failure chance, then the shallower depth.
 - **What is the target?** The greatest chance that one block may have of failing, whatever its size. A block survives if no more of its pieces are lost than it has repair pieces, as with a Reed-Solomon code.
 - **What is a plan's delay?** The time to send one whole group of interleaved blocks: depth × (data + repair) × the interval between pieces. The time in transit isn't included.
@@ -18,13 +23,14 @@ SPEC.md leaves these open. Each has the answer that the package gives today.
 6. A piece that I haven't reported is never counted as lost.
 
 ## Other rules
-- The fit adds one imagined arrival and one imagined loss to the reports, so a clean record of n pieces gives a loss rate of 1 / (n + 2) and never 0. The tally doesn't include them.
-- In the model, a good spell loses nothing and a burst loses everything. Losses that are spread more evenly than by chance are treated as independent.
+- The fit adds one imagined arrival and one imagined loss to the reports, so a clean record of n pieces gives a loss rate of 1 / (n + 2) and never 0. The tally doesn't include them. For the correlation, it imagines one piece that keeps the state of the one before, and one that doesn't.
+- Losses that are spread more evenly than by chance are treated as independent.
 - With no reports, the plan offered is the safest one for a channel that loses 5% in bursts of about four.
 - If plans are equally close to an unreachable target, the cheaper is offered.
+- Failure chances are compared as floats, so rounding can decide between two that differ only in their last digits, or between a chance and a target that do.
+- A number that's listed twice in the limits counts once.
 - A target of 0 is unreachable on a channel that loses anything, as every fitted one does, since failure chances are overstated by up to 1e-250 to keep them from rounding to 0.
 - Once the memory is full, a report for a piece below all those that are kept is answered `:too_old`, and isn't counted.
-- The tuner doesn't know which pieces were sent, so it believes a report for any number. One from far ahead keeps its place in the memory until the real numbers pass it.
 - A span that runs backward, or lists an arrival outside itself, is refused and changes nothing.
 - Blocks are numbered from 0, and a number is never used twice.
 - Block sizes, repair counts and depths go up to 65,535 each.

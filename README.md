@@ -61,18 +61,21 @@ demo/main.stet is a whole sender on a simulated link whose losses change. Build 
 | `failure_chance(channel, plan)` | Rates one plan. |
 
 - **Cost** is overhead, or repair pieces per data piece. Ties go to the shorter delay.
-- **Delay** is the time to send one group: depth × (data + repair) × `piece_interval`. Take the time in transit off your deadline to get `max_delay`.
+- **Delay** is the time to send one group: depth × (data + repair) × `piece_interval`. Take the time in transit off your deadline to get `max_delay`. A Duration is whole microseconds, so round the interval up.
 - **A block survives** if it loses no more pieces than it has repair pieces, as with Reed-Solomon. A code that needs a few spare pieces will fail more often than its rating says.
 - **Number pieces in the order they're sent,** data and repair alike, from 0 or any higher number. The numbers mustn't wrap around or start again.
-- **Report losses as well as arrivals.** A piece with no report is unknown, so a channel whose losses are never reported looks clean.
-- **A failure chance is only as good as the fit,** and has no safety margin. A fit that has seen few bursts is rough, so for a channel that seldom loses anything, raise `memory` or tighten the target.
+- **Report losses as promptly as arrivals.** A piece with no report is unknown, so a channel looks cleaner than it is if its losses are reported late, and perfectly clean if they're never reported or are over `memory` pieces late. If you learn of losses by a timeout, hold the arrivals back as long, and report both with `report_span`.
+- **Report runs of neighboring pieces.** Reports that are further apart than a burst is long can't show it, and the plan will be too weak.
+- **Check a receiver's numbers against what you've sent.** The tuner believes them, and a long span from far ahead pushes out every real report.
+- **A failure chance is only as good as the fit,** and has no safety margin. A fit that has seen few bursts is rough, so for a channel that seldom loses anything, raise `memory` or tighten the target. On a channel whose bursts lose only some of their pieces, blocks can fail a hundred times as often as their rating says.
 
-With the default memory and a few hundred plans, a report takes under 0.1 µs and `advise` about 0.2 ms. With two million plans, `advise` takes about 0.1 s, and the longest block (65,535 + 65,535) takes about 7 s to rate.
+With the default memory and a few hundred plans, a report takes under 0.1 µs and `advise` about 0.2 ms, or 50 ms if the gaps between reports are all different. With two million plans, `advise` takes about 0.1 s, and the longest block (65,535 + 65,535) takes about 7 s to rate. Only the plans that fit the limits cost time, so the lists can be long. `sending_order` takes 16 bytes for each piece in the group.
 
 ## What's proved
 **Plans**
 - Every plan that's advised, or that a block starts with, is within the overhead and delay limits and uses only the numbers that you listed. A tuner is refused only if no plan fits, and a group only if its plan doesn't.
-- Every permitted plan is rated, and its rating is what `failure_chance` gives for that plan and channel. Both equal a plain recurrence, in floats, that rates one plan at a time. That the recurrence gives the true chance is only tested.
+- Every permitted plan is rated once, and its rating is what `failure_chance` gives for that plan and channel. Both equal a plain recurrence, in floats, that rates one plan at a time. That the recurrence gives the true chance is only tested.
+- A block of one piece with no repair gets the same rating at every depth.
 - Going by those ratings, an adequate plan meets the target, and no plan that meets it is cheaper. The target is called unreachable exactly when no plan meets it, and then the closest plan is given. Ties are broken as NOTES.md says.
 
 **Blocks**
@@ -91,7 +94,7 @@ No index or integer arithmetic can fail.
 ### Where the proofs stop
 - The claims are about calls that return. The two about advice, on `Planner.advise` and `Tuner.advise`, also assume that `Planner.ratings` and `Tuner.channel` return. Advising makes those calls itself, and they could only end early by running out of memory, or by one of the two panics about chances below.
 - The recurrence shares `Channel.step` with the code. That gives the chances for two pieces some distance apart, and is only tested.
-- "Whatever else is called" is proved for any sequence of today's calls, which `Call` in proved.stet lists. A public method that's added to Tuner has to prove the claims below that type, so it can't change a block's plan or what's recorded. A plain function in redundancy.stet that edited a Tuner's fields would be outside both, and there's none. Nor do they cover replacing a Tuner with another, such as an earlier copy.
+- "Whatever else is called" is proved for any sequence of today's calls, which `Call` in proved.stet lists. A public `edit self` method that's added to Tuner has to prove the claims below that type, so it can't change a block's plan or what's recorded in `self`. Other code in redundancy.stet would be outside both: a plain function that edited a Tuner's fields, or a method that edited a second Tuner or returned a changed one. There's none. Nor do they cover replacing a Tuner with another, such as an earlier copy.
 
 ## What's checked at run time
 - Three panics remain: two that a calculated chance is from 0 to 1, and one that fewer than 2^56 blocks have been started.
@@ -99,7 +102,9 @@ No index or integer arithmetic can fail.
 
 ## What's only tested
 - Failure chances, against a sum over every pattern of losses, and against blocks sent over a simulated channel. A chance is 0 only on a channel that loses nothing.
+- `Channel.step`, against single steps joined together, to seven digits at any depth.
+- That listing the plans is quick when few of them fit.
 - That the fitted correlation is the best one, against a score that shares no code with the fit, with gaps of up to billions of pieces between reports. It's found by a numerical search.
-- That the fit finds a simulated channel with all or only some of its pieces reported, and measures bursts of up to 300 million pieces.
+- That the fit finds a simulated channel with all, half or a third of its pieces reported, and measures bursts of up to 300 million pieces.
 - Which plan a Tuner offers before it has any reports.
 - That the order of the reports doesn't matter, and that a span equals a report for each of its pieces.

@@ -3,8 +3,8 @@
 import ./redundancy { Channel, Depth, Fate, PieceNumber, Plan, Planner, Tuner, failure_chance }
 import ./src/planner { advised_plan }
 
-// The calls that can change a Tuner today. A method that's missing here still has to keep the
-// claims below the type Tuner, which are what these laws need of each call.
+// The calls that can change a Tuner today. An `edit self` method that's missing here still has to
+// keep the claims below the type Tuner, which are what these laws need of each call.
 pub type Call =
   | report(PieceNumber, Fate)
   | report_span(PieceNumber, PieceNumber, List<Int>)

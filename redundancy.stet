@@ -55,7 +55,7 @@ pub type Tuner { pub readonly planner: Planner, history: History, under_way: Blo
 
   claim every pub method { identical(@planner, old @planner) }
 
-  // The laws in proved.stet rest on these rules, which any method that's added has to keep too.
+  // The laws in proved.stet rest on these rules, which an added `edit self` method must keep too.
   // A block keeps its plan until it's finished, and a finished block stays so.
   claim every pub method { @under_way.started >= old @under_way.started }
   claim every pub method except [finish_block] {

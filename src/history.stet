@@ -34,7 +34,7 @@ pub data Report { piece: PieceNumber, fate: Fate }
 pub data Tally { arrived: Int, lost: Int }
 
 // The capacity counts reports and not a span of numbers, so one stray report from far ahead can't
-// push out all the others.
+// push out all the others. A stray span can, since each of its pieces is a report.
 pub type History { pub readonly capacity: Capacity, fates: SortedMap<PieceNumber, Fate> }
   claim @fates.is_valid() and @fates.size <= @capacity
 
