@@ -101,12 +101,6 @@ fn Limits.deepen(self, plans: [Plan], from: ProofOnly<Depth>, to: Depth) -> List
     if @can_afford(plan) { deeper.push(plan) }
   }
 
-  prove every plan: Plan {
-    if plan.depth == to and is_within_limits(plan, self) {
-      is_within_limits(Plan { ..plan, depth: from }, self)
-    }
-  }
-
   deeper
 }
 
