@@ -1,5 +1,3 @@
-import arrays
-
 const bursty = Channel { loss_rate: 0.2, correlation: 0.75 }
 
 expect bursty.mean_burst().is_near(5.0, 1e-12)
@@ -45,9 +43,11 @@ fn plain_step(channel: Channel, distance: Int) -> [[F64; 2]; 2] {
 }
 
 fn joined(first: [[F64; 2]; 2], second: [[F64; 2]; 2]) -> [[F64; 2]; 2] {
-  arrays.map(first, row => {
-    [row[0] * second[0][0] + row[1] * second[1][0], row[0] * second[0][1] + row[1] * second[1][1]]
-  })
+  [row_joined(first[0], second), row_joined(first[1], second)]
+}
+
+fn row_joined(row: [F64; 2], second: [[F64; 2]; 2]) -> [F64; 2] {
+  [row[0] * second[0][0] + row[1] * second[1][0], row[0] * second[0][1] + row[1] * second[1][1]]
 }
 
 // Where the correlation is near 1, a step takes its power from 1, which leaves about eight digits.
