@@ -32,5 +32,7 @@ SPEC.md leaves these open. Each has the answer that the package gives today. In 
 - A target of 0 is unreachable on a channel that loses anything, as every fitted one does, since failure chances are overstated by up to 1e-250 to keep them from rounding to 0.
 - Once the memory is full, a report for a piece below all those that are kept is answered `:too_old`, and isn't counted.
 - A span that runs backward, or lists an arrival outside itself, is refused and changes nothing.
+- Marks are refused, and change nothing, if the settled mark that's given is above the sent mark that's given, or if the tuner has reports and has never had marks. If both apply, the first is the reason.
+- Neither mark goes back: a number lower than before leaves that mark where it was.
 - Blocks are numbered from 0, and a number is never used twice.
 - Block sizes, repair counts and depths go up to 65,535 each.

@@ -6,6 +6,7 @@ import ./src/planner { advised_plan }
 // The calls that can change a Tuner today. An `edit self` method that's missing here still has to
 // keep the claims below the type Tuner, which are what these laws need of each call.
 pub type Call =
+  | set_marks(PieceNumber, PieceNumber)
   | report(PieceNumber, Fate)
   | report_span(PieceNumber, PieceNumber, List<Int>)
   | start_group(Plan)
@@ -13,6 +14,7 @@ pub type Call =
 
 fn make(edit tuner: Tuner, call: Call) {
   match call {
+    :set_marks(sent, settled) => tuner.set_marks(sent, settled) catch _ {}
     :report(piece, fate) => tuner.report(piece, fate)
     :report_span(first, last, arrived) => tuner.report_span(first, last, arrived) catch _ {}
     :start_group(plan) => _ = tuner.start_group(plan) catch _ { return }
@@ -92,7 +94,7 @@ spec fn says_lost(call: Call, piece: PieceNumber) -> Bool {
   match call {
     :report(reported, fate) => reported == piece and fate is :lost
     :report_span(first, last, arrived) => first <= piece <= last and not arrived.has(piece)
-    :start_group(_) | :finish_block(_) => false
+    :set_marks(_, _) | :start_group(_) | :finish_block(_) => false
   }
 }
 

@@ -28,6 +28,7 @@ pub type Capacity = history.Capacity
 pub type Fate = channel.Fate
 pub type Receipt = history.Receipt
 pub type BadSpan = history.BadSpan
+pub type BadMarks = history.BadMarks
 pub type Tally = history.Tally
 
 // What to send next.
@@ -64,9 +65,11 @@ pub type Tuner { pub readonly planner: Planner, history: History, under_way: Blo
     }
   }
 
-  // A report that's been heard is never news again, and only a report changes what's recorded.
+  // A report that's been heard is never news again, and only reports and marks change the history.
   claim every pub method { @history.has_heard_all_of(old @history) }
-  claim every pub method except [report, report_span] { identical(@history, old @history) }
+  claim every pub method except [report, report_span, set_marks] {
+    identical(@history, old @history)
+  }
 
 // `target` is the greatest chance that a block may have of failing. The tuner learns from the
 // `memory` highest-numbered reports. More of them give a steadier fit, and fewer follow a change
@@ -85,6 +88,25 @@ pub fn Tuner.new(limits: Limits, target: Chance, memory: Capacity = 10_000) -> T
   }
 
   Tuner { planner: Planner(limits, target), history: History(memory), under_way: Blocks() }
+}
+
+// Says that all you've sent is below `sent`, and that you expect no more news of the pieces below
+// `settled`. Neither mark goes back. The first marks have to come before the first report.
+pub fn Tuner.set_marks(edit self, sent: PieceNumber, settled: PieceNumber) fails BadMarks {
+  claim fails == (old @history).refuses_marks(sent, settled)
+  claim if fails {
+    identical(self, old self)
+  } else {
+    @history.has_moved_marks(old @history, sent, settled)
+  }
+
+  // No piece gains a fate or changes it, and only one that's too old loses it.
+  claim every piece: PieceNumber {
+    @fate_of(piece) == (old self).fate_of(piece)
+      or (@fate_of(piece) is none and @history.is_too_old(piece))
+  }
+
+  @history.set_marks(sent, settled)
 }
 
 // Tells the tuner what became of one piece. Reports can come in any order, and be repeated. A piece

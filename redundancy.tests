@@ -184,3 +184,17 @@ test "blocks that are really sent fail about as often as the tuner said" {
   failed = losses.count((_, lost) => lost > rating.plan.repair_count)
   expect (F64(failed) / F64(sent)).is_near(rating.failure_chance, 0.25 * rating.failure_chance)
 }
+
+test "a tuner that has reports can't start to take marks" {
+  var tuner = Tuner(limits, 0.001)
+  tuner.report(0, :arrived)
+  expect tuner.set_marks(10, 5) fails :after_reports
+  expect tuner.set_marks(5, 10) fails :settled_above_sent
+  expect tuner.report(1_000_000, :arrived) == :recorded
+}
+
+test "a refused span doesn't stand in the way of the first marks" {
+  var tuner = Tuner(limits, 0.001)
+  expect tuner.report_span(5, 4, []) fails :backward
+  expect tuner.set_marks(0, 0) succeeds
+}

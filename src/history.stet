@@ -29,22 +29,43 @@ BadSpan is Shown {
   }
 }
 
+// All that's been sent is below `sent`, and no more news is expected of the pieces below `settled`.
+pub data Marks { sent: PieceNumber, settled: PieceNumber } where settled <= sent
+
+pub type BadMarks =
+  | settled_above_sent
+  // The reports that came before the first marks may be of pieces that were never sent.
+  | after_reports
+
+BadMarks is Shown {
+  fn text(self) -> Text {
+    match self {
+      :settled_above_sent => "the settled mark is above the sent mark"
+      :after_reports => "the first marks have to come before the first report"
+    }
+  }
+}
+
 pub data Report { piece: PieceNumber, fate: Fate }
 
 pub data Tally { arrived: Int, lost: Int }
 
 // The capacity counts reports and not a span of numbers, so one stray report from far ahead can't
 // push out all the others. A stray span can, since each of its pieces is a report.
-pub type History { pub readonly capacity: Capacity, fates: SortedMap<PieceNumber, Fate> }
+pub type History {
+  pub readonly capacity: Capacity,
+  pub readonly marks: Marks?,
+  fates: SortedMap<PieceNumber, Fate>,
+}
   claim @fates.is_valid() and @fates.size <= @capacity
 
 pub fn History.new(capacity: Capacity) -> History {
-  claim result.capacity == capacity
+  claim result.capacity == capacity and result.marks is none
   claim every piece: PieceNumber {
     result.fate_of(piece) is none and not result.is_too_old(piece)
   }
 
-  History { capacity, fates: SortedMap.new() }
+  History { capacity, marks: none, fates: SortedMap.new() }
 }
 
 // Returns none for a piece that hasn't been reported, or has been forgotten.
@@ -121,6 +142,18 @@ pub fn History.record_span(edit self, first: PieceNumber, last: PieceNumber, arr
   }
 }
 
+pub fn History.set_marks(edit self, sent: PieceNumber, settled: PieceNumber) fails BadMarks {
+  claim fails == (old self).refuses_marks(sent, settled)
+  claim if fails { identical(self, old self) } else { @has_moved_marks(old self, sent, settled) }
+  claim @has_heard_all_of(old self)
+
+  if settled > sent { fail :settled_above_sent }
+  if @marks is none and not @fates.is_empty() { fail :after_reports }
+
+  before = @marks else Marks { sent: 0, settled: 0 }
+  @marks = Marks { sent: max(sent, before.sent), settled: max(settled, before.settled) }
+}
+
 // Returns the reports that are kept, in order of piece number.
 pub fn History.reports(self) -> List<Report> {
   claim every report in result { @fate_of(report.piece) == report.fate }
@@ -144,6 +177,17 @@ pub fn History.tally(self) -> Tally {
 
 pub spec fn History.count_of(self, fate: Fate) -> Int {
   @fates.entries().count(entry => entry.value == fate)
+}
+
+pub spec fn History.refuses_marks(self, sent: Int, settled: Int) -> Bool {
+  settled > sent or (@marks is none and @count_of(:arrived) + @count_of(:lost) > 0)
+}
+
+// Whether each mark is now the number that was given, unless it was higher before.
+pub spec fn History.has_moved_marks(self, before: History, sent: Int, settled: Int) -> Bool {
+  now = @marks else return false
+  was = before.marks else return now.sent == sent and now.settled == settled
+  now.sent == max(was.sent, sent) and now.settled == max(was.settled, settled)
 }
 
 // Whether this report is known already, is overruled by an arrival, or is too old to keep.
