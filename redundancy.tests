@@ -9,6 +9,20 @@ const limits = Limits {
   piece_interval: 1ms,
 }
 
+const readme_limits = Limits {
+  block_sizes: [8, 16, 32],
+  repair_counts: [0, 1, 2, 4, 8, 16],
+  depths: [1, 2, 4, 8],
+  max_overhead_percent: 50,
+  max_delay: 300ms,
+  piece_interval: 1ms,
+}
+
+// The README's link loses the last 3 pieces of each 100.
+fn readme_fate(piece: PieceNumber) -> Fate {
+  if piece % 100 < 97 { :arrived } else { :lost }
+}
+
 fn Tuner.watch(edit self, take link: Link, first: PieceNumber, count: Int) {
   for piece in first..first + count {
     @report(piece, if link.send() { :arrived } else { :lost })
@@ -197,4 +211,16 @@ test "a refused span doesn't stand in the way of the first marks" {
   var tuner = Tuner(limits, 0.001)
   expect tuner.report_span(5, 4, []) fails :backward
   expect tuner.set_marks(0, 0) succeeds
+}
+
+test "a corrupt span doesn't push out the real reports" {
+  var tuner = Tuner(readme_limits, 0.001)
+  tuner.set_marks(5_000, 5_000)
+  for piece in 0..5_000 { tuner.report(piece, readme_fate(piece)) }
+
+  tuner.report_span(5_000, 4_000_000_000, []) catch _ {}
+  expect tuner.tally() == Tally { arrived: 4_850, lost: 150 }
+
+  tuner.set_marks(5_001, 5_001)
+  expect tuner.report(5_000, :arrived) == :recorded
 }
