@@ -80,6 +80,20 @@ pub fn a_repeated_span_changes_nothing(
   proof_only(identical(tuner, before))
 }
 
+pub fn news_of_an_unsent_piece_changes_nothing(edit tuner: Tuner, piece: PieceNumber, call: Call) {
+  claim if reaches(call, piece) and not (old tuner).has_sent(piece) { identical(tuner, old tuner) }
+
+  make(edit tuner, call)
+}
+
+spec fn reaches(call: Call, piece: PieceNumber) -> Bool {
+  match call {
+    :report(reported, _) => reported == piece
+    :report_span(first, last, _) => first <= piece <= last
+    :set_marks(_, _) | :start_group(_) | :finish_block(_) => false
+  }
+}
+
 pub fn only_a_reported_loss_counts(edit tuner: Tuner, piece: PieceNumber, calls: [Call]) {
   require tuner.fate_of(piece) != Fate.lost
 

@@ -213,6 +213,12 @@ pub fn failure_chance(model: Channel, plan: Plan) -> Chance {
 
 pub spec fn Tuner.has_started(self, block: Int) -> Bool { block < @under_way.started }
 
+// A tuner without marks takes every piece as sent.
+pub spec fn Tuner.has_sent(self, piece: PieceNumber) -> Bool {
+  marks = @history.marks else return true
+  piece < marks.sent
+}
+
 // Whether this report is known already, is overruled by an arrival, or is too old to keep.
 pub spec fn Tuner.has_heard(self, piece: PieceNumber, fate: Fate) -> Bool {
   @history.has_heard(piece, fate)

@@ -59,6 +59,13 @@ pub type History {
 }
   claim @fates.is_valid() and @fates.size <= @capacity
 
+  // Nothing is ever known of a piece that hasn't been sent.
+  claim if @marks is some(marks) {
+    every piece: PieceNumber {
+      if @fates.has(piece) { piece < marks.sent }
+    }
+  }
+
 pub fn History.new(capacity: Capacity) -> History {
   claim result.capacity == capacity and result.marks is none
   claim every piece: PieceNumber {
