@@ -65,6 +65,9 @@ pub type Tuner { pub readonly planner: Planner, history: History, under_way: Blo
     }
   }
 
+  // Only `set_marks` moves the marks.
+  claim every pub method except [set_marks] { @history.marks == old @history.marks }
+
   // A report that's been heard is never news again, and only reports and marks change the history.
   claim every pub method { @history.has_heard_all_of(old @history) }
   claim every pub method except [report, report_span, set_marks] {
@@ -113,7 +116,7 @@ pub fn Tuner.set_marks(edit self, sent: PieceNumber, settled: PieceNumber) fails
 // only counts as lost if it's reported lost.
 pub fn Tuner.report(edit self, piece: PieceNumber, fate: Fate) -> ignorable Receipt {
   claim result == (old @history).receipt_for(piece, fate)
-  claim if (old self).has_heard(piece, fate) {
+  claim if (old self).has_heard(piece, fate) or not (old self).has_sent(piece) {
     identical(self, old self)
   } else {
     @fate_of(piece) == fate
@@ -136,7 +139,10 @@ pub fn Tuner.report(edit self, piece: PieceNumber, fate: Fate) -> ignorable Rece
 // the others were lost. So leave out of the span any piece that may still be on its way.
 pub fn Tuner.report_span(edit self, first: PieceNumber, last: PieceNumber, arrived: [Int])
     fails BadSpan {
-  claim succeeds == (first <= last and every piece in arrived { first <= piece <= last })
+  claim succeeds
+    == (first <= last
+      and (old self).has_sent(last)
+      and every piece in arrived { first <= piece <= last })
   claim if fails { identical(self, old self) } else { @has_heard_span(first, last, arrived) }
   claim if succeeds {
     @history.has_counted_span(old @history, first, last, arrived)
@@ -213,11 +219,7 @@ pub fn failure_chance(model: Channel, plan: Plan) -> Chance {
 
 pub spec fn Tuner.has_started(self, block: Int) -> Bool { block < @under_way.started }
 
-// A tuner without marks takes every piece as sent.
-pub spec fn Tuner.has_sent(self, piece: PieceNumber) -> Bool {
-  marks = @history.marks else return true
-  piece < marks.sent
-}
+pub spec fn Tuner.has_sent(self, piece: PieceNumber) -> Bool { @history.has_sent(piece) }
 
 // Whether this report is known already, is overruled by an arrival, or is too old to keep.
 pub spec fn Tuner.has_heard(self, piece: PieceNumber, fate: Fate) -> Bool {

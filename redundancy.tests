@@ -218,9 +218,19 @@ test "a corrupt span doesn't push out the real reports" {
   tuner.set_marks(5_000, 5_000)
   for piece in 0..5_000 { tuner.report(piece, readme_fate(piece)) }
 
-  tuner.report_span(5_000, 4_000_000_000, []) catch _ {}
+  expect tuner.report_span(5_000, 4_000_000_000, []) fails :not_sent
+  expect tuner.report_span(4_990, 5_000, List.filled_by(11, at => 4_990 + at)) fails :not_sent
+  expect tuner.report(5_000, :arrived) == :not_sent
   expect tuner.tally() == Tally { arrived: 4_850, lost: 150 }
 
   tuner.set_marks(5_001, 5_001)
   expect tuner.report(5_000, :arrived) == :recorded
+}
+
+test "a span that makes no sense is refused for that, even if it wasn't sent" {
+  var tuner = Tuner(limits, 0.001)
+  tuner.set_marks(3, 3)
+  expect tuner.report_span(5, 4, []) fails :backward
+  expect tuner.report_span(0, 4, [5]) fails :arrival_outside(5)
+  expect tuner.report_span(0, 2, [3]) fails :arrival_outside(3)
 }

@@ -17,14 +17,17 @@ pub type Receipt =
   // The history is full of later pieces. This one may have been counted and forgotten, so it's
   // left out.
   | too_old
+  // The piece is at or above the sent mark, so the report counts as never made.
+  | not_sent
 
-pub type BadSpan = backward | arrival_outside(Int)
+pub type BadSpan = backward | arrival_outside(Int) | not_sent
 
 BadSpan is Shown {
   fn text(self) -> Text {
     match self {
       :backward => "the span's last piece comes before its first"
       :arrival_outside(piece) => "piece {piece} isn't in the span"
+      :not_sent => "the span's last piece hasn't been sent"
     }
   }
 }
@@ -51,7 +54,7 @@ pub data Report { piece: PieceNumber, fate: Fate }
 pub data Tally { arrived: Int, lost: Int }
 
 // The capacity counts reports and not a span of numbers, so one stray report from far ahead can't
-// push out all the others. A stray span can, since each of its pieces is a report.
+// push out all the others. A stray span could, which is what the sent mark is for.
 pub type History {
   pub readonly capacity: Capacity,
   pub readonly marks: Marks?,
@@ -60,10 +63,8 @@ pub type History {
   claim @fates.is_valid() and @fates.size <= @capacity
 
   // Nothing is ever known of a piece that hasn't been sent.
-  claim if @marks is some(marks) {
-    every piece: PieceNumber {
-      if @fates.has(piece) { piece < marks.sent }
-    }
+  claim every piece: PieceNumber {
+    if @fates.has(piece) { @has_sent(piece) }
   }
 
 pub fn History.new(capacity: Capacity) -> History {
@@ -86,9 +87,9 @@ pub fn History.fate_of(self, piece: PieceNumber) -> Fate? {
 }
 
 pub fn History.record(edit self, piece: PieceNumber, fate: Fate) -> ignorable Receipt {
-  // A report is taken unless it's been heard before, and from then on it has been.
-  claim if (old self).has_heard(piece, fate) {
-    identical(self, old self) and result is :repeated | :too_old
+  // A report of a sent piece is taken unless it's been heard before, and from then on it has been.
+  claim if (old self).has_heard(piece, fate) or not (old self).has_sent(piece) {
+    identical(self, old self) and result is :repeated | :too_old | :not_sent
   } else {
     @fate_of(piece) == fate and result is :recorded | :corrected
   }
@@ -102,6 +103,8 @@ pub fn History.record(edit self, piece: PieceNumber, fate: Fate) -> ignorable Re
       or @fate_of(other) == (old self).fate_of(other)
       or (@fate_of(other) is none and @is_too_old(other))
   }
+
+  if @marks is some(marks) and piece >= marks.sent { return :not_sent }
 
   if @fate_of(piece) is some(known) {
     if known == fate or known is :arrived { return :repeated }
@@ -121,7 +124,10 @@ pub fn History.record(edit self, piece: PieceNumber, fate: Fate) -> ignorable Re
 // Records that of the pieces from `first` to `last`, just those in `arrived` got through.
 pub fn History.record_span(edit self, first: PieceNumber, last: PieceNumber, arrived: [Int])
     fails BadSpan {
-  claim fails == (last < first or arrived.any(piece => piece < first or piece > last))
+  claim fails
+    == (last < first
+      or arrived.any(piece => piece < first or piece > last)
+      or not (old self).has_sent(last))
   claim if fails { identical(self, old self) }
   claim if succeeds { @has_heard_span(first, last, arrived) }
   claim if (old self).has_heard_span(first, last, arrived) { identical(self, old self) }
@@ -133,6 +139,8 @@ pub fn History.record_span(edit self, first: PieceNumber, last: PieceNumber, arr
   if arrived.first_where(piece => piece < first or piece > last) is some(stray) {
     fail :arrival_outside(stray)
   }
+
+  if @marks is some(marks) and last >= marks.sent { fail :not_sent }
 
   // Any pieces before `start` would be pushed out by the rest of the span.
   start = max(first, last - (@capacity - 1))
@@ -197,12 +205,19 @@ pub spec fn History.has_moved_marks(self, before: History, sent: Int, settled: I
   now.sent == max(was.sent, sent) and now.settled == max(was.settled, settled)
 }
 
+// Without marks, every piece is taken as sent.
+pub spec fn History.has_sent(self, piece: PieceNumber) -> Bool {
+  marks = @marks else return true
+  piece < marks.sent
+}
+
 // Whether this report is known already, is overruled by an arrival, or is too old to keep.
 pub spec fn History.has_heard(self, piece: PieceNumber, fate: Fate) -> Bool {
   @fate_of(piece) == fate or @fate_of(piece) == Fate.arrived or @is_too_old(piece)
 }
 
 pub spec fn History.receipt_for(self, piece: PieceNumber, fate: Fate) -> Receipt {
+  if not @has_sent(piece) { return :not_sent }
   if @is_too_old(piece) { return :too_old }
   if @fate_of(piece) is none { return :recorded }
   if @fate_of(piece) == Fate.lost and fate is :arrived { :corrected } else { :repeated }
