@@ -234,3 +234,19 @@ test "a span that makes no sense is refused for that, even if it wasn't sent" {
   expect tuner.report_span(0, 4, [5]) fails :arrival_outside(5)
   expect tuner.report_span(0, 2, [3]) fails :arrival_outside(3)
 }
+
+test "losses that are reported long after the arrivals still count" {
+  var tuner = Tuner(readme_limits, 0.001)
+  tuner.set_marks(30_000, 19_000)
+  for piece in 0..30_000 {
+    if readme_fate(piece) is :arrived { tuner.report(piece, :arrived) }
+  }
+
+  for piece in 0..19_000 {
+    if readme_fate(piece) is :lost { tuner.report(piece, :lost) }
+  }
+
+  expect tuner.tally() == Tally { arrived: 9_700, lost: 300 }
+  expect tuner.adequate_plan() == Plan { block_size: 32, repair_count: 8, depth: 4 }
+  expect tuner.fate_of(29_996) == :arrived and tuner.fate_of(29_999) is none
+}
