@@ -67,6 +67,11 @@ pub type History {
     if @fates.has(piece) { @has_sent(piece) }
   }
 
+  // The tally and the fit read `fates`, and mustn't see a piece while more news of it is expected.
+  claim every piece: PieceNumber {
+    if @fates.has(piece) { @is_settled(piece) }
+  }
+
 pub fn History.new(capacity: Capacity) -> History {
   claim result.capacity == capacity and result.marks is none
   claim every piece: PieceNumber {
@@ -209,6 +214,12 @@ pub spec fn History.has_moved_marks(self, before: History, sent: Int, settled: I
 pub spec fn History.has_sent(self, piece: PieceNumber) -> Bool {
   marks = @marks else return true
   piece < marks.sent
+}
+
+// Without marks, every piece is taken as settled.
+pub spec fn History.is_settled(self, piece: PieceNumber) -> Bool {
+  marks = @marks else return true
+  piece < marks.settled
 }
 
 // Whether this report is known already, is overruled by an arrival, or is too old to keep.
