@@ -3,7 +3,6 @@
 ## Open questions
 SPEC.md leaves these open. Each has the answer that the package gives today. In the first three, that answer can call a plan adequate that misses the target by far. Their figures are from simulated links, with the README's limits and its target of 0.1%.
 
-- **What if losses are reported later than arrivals, or never?** Pieces with no report are taken to be like the others, so the channel looks cleaner than it is. On a link that loses 3%, with losses reported 5,000 pieces late, 0.6% of blocks fail. At 11,000 late, every loss is too old to keep, the advice is no repair, and 9.5% fail. The alternative is to learn only from pieces up to a number that the caller says is settled.
 - **What if a burst loses only some of its pieces, or a good spell loses a few?** In the model, a good spell loses nothing and a burst loses everything, so such bursts seem short. If bursts of 30 lose half of their pieces, a plan that's rated at 0.05% fails 4.4% of blocks. The alternative is a loss rate for each state (Gilbert-Elliott), which needs more reports and a slower fit.
 - **What if reports are too far apart to show the bursts?** The fit then gives bursts of about two pieces, and the advice doesn't say that this is a guess. With each 100th piece reported and bursts of 20, a plan that's rated at 0.07% fails 4.8% of blocks. The alternative is to answer `:unmeasured`, or to assume the longest bursts that the reports allow.
 - **May a Tuner be copied?** Yes, like any value. The copies then give out the same block numbers, so putting back an earlier one can give a block another plan. The alternative is a `unique type`, which a caller couldn't copy even to try something out.
@@ -21,6 +20,8 @@ SPEC.md leaves these open. Each has the answer that the package gives today. In 
 5. Repeating a report that was accepted changes nothing, however much later it comes.
 6. A piece that I haven't reported is never counted as lost.
 7. With marks, a report or span that reaches a piece I haven't sent changes nothing.
+8. With marks, my tally, fit and advice are those of a tuner without marks that was given just my accepted reports below the settled mark, in any order.
+9. Moving a mark never counts an unreported piece as lost, and never lets a repeated report count again.
 
 ## Other rules
 - The fit adds one imagined arrival and one imagined loss to the reports, so a clean record of n pieces gives a loss rate of 1 / (n + 2) and never 0. The tally doesn't include them. For the correlation, it imagines one piece that keeps the state of the one before, and one that doesn't.
@@ -35,5 +36,7 @@ SPEC.md leaves these open. Each has the answer that the package gives today. In 
 - Marks are refused, and change nothing, if the settled mark that's given is above the sent mark that's given, or if the tuner has reports and has never had marks. If both apply, the first is the reason.
 - Neither mark goes back: a number lower than before leaves that mark where it was.
 - A report at or above the sent mark is answered `:not_sent`. A span that ends there is refused whole as `:not_sent`, unless it also runs backward or lists an arrival outside itself. Both count as never made, so they can be made again once the mark has passed.
+- Any other report at or above the settled mark waits. It gets the usual receipt, shows as the piece's fate, and can be corrected. It takes up none of `memory`, is never too old, and has no part in the tally, the fit or the advice until the settled mark passes it.
+- A report below the settled mark counts as it would without marks, even if it comes after the mark has passed. A span may lie on both sides of the mark.
 - Blocks are numbered from 0, and a number is never used twice.
 - Block sizes, repair counts and depths go up to 65,535 each.

@@ -75,8 +75,8 @@ pub type Tuner { pub readonly planner: Planner, history: History, under_way: Blo
   }
 
 // `target` is the greatest chance that a block may have of failing. The tuner learns from the
-// `memory` highest-numbered reports. More of them give a steadier fit, and fewer follow a change
-// sooner.
+// `memory` highest-numbered settled reports. More of them give a steadier fit, and fewer follow a
+// change sooner.
 pub fn Tuner.new(limits: Limits, target: Chance, memory: Capacity = 10_000) -> Tuner
     fails NoPlanFits {
   claim fails == every plan: Plan { not is_permitted(plan, limits) }
@@ -94,7 +94,8 @@ pub fn Tuner.new(limits: Limits, target: Chance, memory: Capacity = 10_000) -> T
 }
 
 // Says that all you've sent is below `sent`, and that you expect no more news of the pieces below
-// `settled`. Neither mark goes back. The first marks have to come before the first report.
+// `settled`. Reports between the two wait, and aren't learned from until `settled` passes them.
+// Neither mark goes back. The first marks have to come before the first report.
 pub fn Tuner.set_marks(edit self, sent: PieceNumber, settled: PieceNumber) fails BadMarks {
   claim fails == (old @history).refuses_marks(sent, settled)
   claim if fails {
@@ -154,7 +155,7 @@ pub fn Tuner.report_span(edit self, first: PieceNumber, last: PieceNumber, arriv
 // Returns none for a piece that hasn't been reported, or has been forgotten.
 pub fn Tuner.fate_of(self, piece: PieceNumber) -> Fate? { @history.fate_of(piece) }
 
-// Counts the reports that the tuner remembers.
+// Counts the reports that the tuner learns from, which leaves out those that are waiting.
 pub fn Tuner.tally(self) -> Tally {
   claim result.arrived == @history.count_of(:arrived) and result.lost == @history.count_of(:lost)
 

@@ -223,8 +223,11 @@ test "a corrupt span doesn't push out the real reports" {
   expect tuner.report(5_000, :arrived) == :not_sent
   expect tuner.tally() == Tally { arrived: 4_850, lost: 150 }
 
-  tuner.set_marks(5_001, 5_001)
+  tuner.set_marks(5_001, 5_000)
   expect tuner.report(5_000, :arrived) == :recorded
+  expect tuner.tally() == Tally { arrived: 4_850, lost: 150 }
+  tuner.set_marks(5_001, 5_001)
+  expect tuner.tally() == Tally { arrived: 4_851, lost: 150 }
 }
 
 test "a span that makes no sense is refused for that, even if it wasn't sent" {
@@ -249,4 +252,47 @@ test "losses that are reported long after the arrivals still count" {
   expect tuner.tally() == Tally { arrived: 9_700, lost: 300 }
   expect tuner.adequate_plan() == Plan { block_size: 32, repair_count: 8, depth: 4 }
   expect tuner.fate_of(29_996) == :arrived and tuner.fate_of(29_999) is none
+}
+
+test "a span may lie on both sides of the settled mark" {
+  var tuner = Tuner(readme_limits, 0.001, memory: 3)
+  tuner.set_marks(10, 4)
+  tuner.report_span(0, 7, [0, 2, 3, 4, 6, 7])
+  expect tuner.tally() == Tally { arrived: 2, lost: 1 }
+  expect tuner.fate_of(0) is none and tuner.fate_of(5) == :lost
+  expect tuner.report(5, :arrived) == :corrected
+  expect tuner.report(5, :arrived) == :repeated
+
+  tuner.set_marks(10, 10)
+  expect tuner.tally() == Tally { arrived: 3, lost: 0 }
+  expect tuner.fate_of(8) is none and tuner.fate_of(9) is none
+  expect tuner.report(4, :arrived) == :too_old
+  expect tuner.report(8, :lost) == :recorded
+  expect tuner.tally() == Tally { arrived: 2, lost: 1 }
+}
+
+test "reports go by the highest marks that were accepted" {
+  var tuner = Tuner(readme_limits, 0.001)
+  tuner.set_marks(100, 50)
+  tuner.set_marks(80, 60)
+  expect tuner.report(99, :arrived) == :recorded
+  expect tuner.set_marks(200, 201) fails :settled_above_sent
+  expect tuner.report(100, :arrived) == :not_sent
+
+  tuner.set_marks(120, 10)
+  for piece in [59, 60, 119] { expect tuner.report(piece, :lost) == :recorded }
+  expect tuner.tally() == Tally { arrived: 0, lost: 1 }
+}
+
+test "a vast span can wait, and be settled a part at a time" {
+  top = Int.max_value()
+  var tuner = Tuner(readme_limits, 0.001, memory: 100)
+  tuner.set_marks(top, 0)
+  tuner.report_span(0, top - 1, [top - 1, 5])
+  expect tuner.channel() is none and tuner.fate_of(4_000_000_000) == :lost
+  tuner.set_marks(top, 10)
+  expect tuner.tally() == Tally { arrived: 1, lost: 9 }
+  tuner.set_marks(top, top)
+  expect tuner.tally() == Tally { arrived: 1, lost: 99 }
+  expect tuner.report(top, :lost) == :not_sent
 }

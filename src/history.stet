@@ -1,7 +1,9 @@
-// The fates of the highest-numbered pieces that have been reported.
+// The fates of the highest-numbered settled pieces that have been reported, and of all those that
+// are waiting to be settled.
 
 import sorted { SortedMap }
 import ./channel { Fate }
+import ./waiting { Waiting }
 
 // Pieces are numbered in the order that they're sent on the channel.
 pub type PieceNumber = Int where it >= 0
@@ -59,17 +61,23 @@ pub type History {
   pub readonly capacity: Capacity,
   pub readonly marks: Marks?,
   fates: SortedMap<PieceNumber, Fate>,
+  waiting: Waiting,
 }
   claim @fates.is_valid() and @fates.size <= @capacity
 
   // Nothing is ever known of a piece that hasn't been sent.
   claim every piece: PieceNumber {
-    if @fates.has(piece) { @has_sent(piece) }
+    if @fates.has(piece) or @waiting.fate_of(piece) is not none { @has_sent(piece) }
   }
 
   // The tally and the fit read `fates`, and mustn't see a piece while more news of it is expected.
   claim every piece: PieceNumber {
     if @fates.has(piece) { @is_settled(piece) }
+  }
+
+  // Nor may a report be left waiting once the mark has passed it.
+  claim every piece: PieceNumber {
+    if @is_settled(piece) { @waiting.fate_of(piece) is none }
   }
 
 pub fn History.new(capacity: Capacity) -> History {
@@ -78,16 +86,18 @@ pub fn History.new(capacity: Capacity) -> History {
     result.fate_of(piece) is none and not result.is_too_old(piece)
   }
 
-  History { capacity, marks: none, fates: SortedMap.new() }
+  History { capacity, marks: none, fates: SortedMap.new(), waiting: Waiting() }
 }
 
 // Returns none for a piece that hasn't been reported, or has been forgotten.
 pub fn History.fate_of(self, piece: PieceNumber) -> Fate? {
   // This ties the fates that the other claims speak of to the entries that are counted.
   claim every fate: Fate {
-    (result == fate) == @fates.entries().any(entry => entry.key == piece and entry.value == fate)
+    (result == fate and @is_settled(piece))
+      == @fates.entries().any(entry => entry.key == piece and entry.value == fate)
   }
 
+  if @marks is some(marks) and piece >= marks.settled { return @waiting.fate_of(piece) }
   try @fates.get(piece)
 }
 
@@ -100,7 +110,8 @@ pub fn History.record(edit self, piece: PieceNumber, fate: Fate) -> ignorable Re
   }
 
   claim result == (old self).receipt_for(piece, fate)
-  claim @has_heard_all_of(old self)
+  claim @has_heard_all_of(old self) and @marks == old @marks
+  claim if not (old self).is_settled(piece) { identical(@fates, old @fates) }
 
   // No other piece gains a fate or changes it, and only one that's too old loses it.
   claim every other: PieceNumber {
@@ -111,19 +122,24 @@ pub fn History.record(edit self, piece: PieceNumber, fate: Fate) -> ignorable Re
 
   if @marks is some(marks) and piece >= marks.sent { return :not_sent }
 
-  if @fate_of(piece) is some(known) {
-    if known == fate or known is :arrived { return :repeated }
+  known = @fate_of(piece)
+  if known == fate or known == Fate.arrived { return :repeated }
+
+  if @marks is some(marks) and piece >= marks.settled {
+    match fate {
+      :arrived => @waiting.add_arrival(piece)
+      :lost => @waiting.add_losses(piece, piece)
+    }
+  } else {
+    if known is none and @fates.size == @capacity {
+      if @fates.first() is some(oldest) and piece < oldest.key { return :too_old }
+      _ = @fates.pop_first()
+    }
+
     _ = @fates.put(piece, fate)
-    return :corrected
   }
 
-  if @fates.size == @capacity {
-    if @fates.first() is some(oldest) and piece < oldest.key { return :too_old }
-    _ = @fates.pop_first()
-  }
-
-  _ = @fates.put(piece, fate)
-  :recorded
+  if known is none { :recorded } else { :corrected }
 }
 
 // Records that of the pieces from `first` to `last`, just those in `arrived` got through.
@@ -145,7 +161,23 @@ pub fn History.record_span(edit self, first: PieceNumber, last: PieceNumber, arr
     fail :arrival_outside(stray)
   }
 
-  if @marks is some(marks) and last >= marks.sent { fail :not_sent }
+  marks = @marks else return @record_settled_span(first, last, arrived)
+  if last >= marks.sent { fail :not_sent }
+  if first < marks.settled {
+    @record_settled_span(first, min(last, marks.settled - 1), arrived)
+  }
+
+  if last >= marks.settled {
+    @record_waiting_span(max(first, marks.settled), last, arrived)
+  }
+}
+
+// This and the next each record one side of a span, and ignore the arrivals on the other.
+fn History.record_settled_span(edit self, first: PieceNumber, last: PieceNumber, arrived: [Int]) {
+  proved require first <= last and @is_settled(last)
+
+  claim @has_taken_span(old self, first, last, arrived)
+  claim if (old self).has_heard_span(first, last, arrived) { identical(self, old self) }
 
   // Any pieces before `start` would be pushed out by the rest of the span.
   start = max(first, last - (@capacity - 1))
@@ -162,21 +194,67 @@ pub fn History.record_span(edit self, first: PieceNumber, last: PieceNumber, arr
   }
 }
 
+fn History.record_waiting_span(edit self, first: PieceNumber, last: PieceNumber, arrived: [Int]) {
+  proved require first <= last and not @is_settled(first) and @has_sent(last)
+
+  claim @has_taken_span(old self, first, last, arrived) and identical(@fates, old @fates)
+  claim if (old self).has_heard_span(first, last, arrived) { identical(self, old self) }
+
+  @waiting.add_span(first, last, arrived)
+}
+
 pub fn History.set_marks(edit self, sent: PieceNumber, settled: PieceNumber) fails BadMarks {
   claim fails == (old self).refuses_marks(sent, settled)
   claim if fails { identical(self, old self) } else { @has_moved_marks(old self, sent, settled) }
-  claim @has_heard_all_of(old self)
+  claim @has_heard_all_of(old self) and @keeps_fates_of(old self)
 
   if settled > sent { fail :settled_above_sent }
   if @marks is none and not @fates.is_empty() { fail :after_reports }
 
   before = @marks else Marks { sent: 0, settled: 0 }
-  @marks = Marks { sent: max(sent, before.sent), settled: max(settled, before.settled) }
+  after = Marks { sent: max(sent, before.sent), settled: max(settled, before.settled) }
+  @marks = Marks { ..after, settled: before.settled }
+  while @settle_run(after) {
+    invariant @has_heard_all_of(old self) and @keeps_fates_of(old self)
+    invariant @marks is some(now) and now.sent == after.sent and now.settled <= after.settled
+    decreases after.settled - (@marks else after).settled
+  }
 }
 
-// Returns the reports that are kept, in order of piece number.
+// Moves the settled mark past the next waiting run, which then counts like any other report. If
+// there's none on the way, it moves to the goal and returns false.
+fn History.settle_run(edit self, goal: Marks) -> Bool {
+  proved require @marks is some(now) and now.sent == goal.sent and now.settled <= goal.settled
+
+  claim @has_heard_all_of(old self) and @keeps_fates_of(old self)
+  claim @marks is some(now) and now.sent == goal.sent and now.settled <= goal.settled
+  claim if result {
+    @marks is some(now) and old @marks is some(was) and now.settled > was.settled
+  } else {
+    @marks == goal
+  }
+
+  run = @waiting.pop_below(goal.settled) else {
+    @marks = goal
+    return false
+  }
+
+  @marks = Marks { ..goal, settled: run.last + 1 }
+  if run.first == run.last {
+    @record(run.last, run.fate)
+  } else {
+    @record_settled_span(run.first, run.last, [])
+  }
+
+  true
+}
+
+// Returns the settled reports that are kept, in order of piece number.
 pub fn History.reports(self) -> List<Report> {
-  claim every report in result { @fate_of(report.piece) == report.fate }
+  claim every report in result {
+    @fate_of(report.piece) == report.fate and @is_settled(report.piece)
+  }
+
   claim every at in 1..result.size { result[at - 1].piece < result[at].piece }
   claim result.size == @fates.size
 
@@ -235,7 +313,7 @@ pub spec fn History.receipt_for(self, piece: PieceNumber, fate: Fate) -> Receipt
 }
 
 pub spec fn History.is_too_old(self, piece: PieceNumber) -> Bool {
-  @fates.size == @capacity and every later: PieceNumber {
+  @is_settled(piece) and @fates.size == @capacity and every later: PieceNumber {
     if @fates.has(later) { piece < later }
   }
 }
@@ -253,6 +331,27 @@ pub spec fn History.has_heard_all_of(self, before: History) -> Bool {
       if before.has_heard(piece, fate) { @has_heard(piece, fate) }
     }
   }
+}
+
+// Whether no piece has gained a fate or changed it, and only those that are too old have lost it.
+pub spec fn History.keeps_fates_of(self, before: History) -> Bool {
+  every piece: PieceNumber {
+    @fate_of(piece) == before.fate_of(piece) or (@fate_of(piece) is none and @is_too_old(piece))
+  }
+}
+
+spec fn History.has_taken_span(
+  self,
+  before: History,
+  first: Int,
+  last: Int,
+  arrived: [Int],
+) -> Bool {
+  @marks == before.marks
+    and @has_heard_span(first, last, arrived)
+    and @has_heard_all_of(before)
+    and @only_adds_losses(before, first, last, arrived)
+    and @has_counted_span(before, first, last, arrived)
 }
 
 // Whether each piece that isn't too old to keep has the fate that this span should leave it with.
@@ -297,7 +396,7 @@ spec fn fate_in(arrived: [Int], piece: Int) -> Fate {
 
 // A run of reports that's as long as the capacity leaves no room for any piece before it.
 proof fn earlier_pieces_are_too_old(history: History, start: PieceNumber, last: PieceNumber) {
-  require last - start + 1 == history.capacity
+  require last - start + 1 == history.capacity and history.is_settled(last)
   require every piece in start..=last { history.has_heard(piece, :lost) }
 
   claim every piece: PieceNumber {

@@ -53,6 +53,47 @@ pub fn Waiting.add_arrival(edit self, piece: PieceNumber) {
   @put(Run { first: piece, last: piece, fate: :arrived })
 }
 
+// Adds the arrivals that are from `first` to `last`, and counts the other pieces there as lost.
+pub fn Waiting.add_span(edit self, first: PieceNumber, last: PieceNumber, arrived: [Int]) {
+  proved require first <= last
+
+  claim every piece: PieceNumber {
+    @fate_of(piece)
+      == if piece < first or piece > last {
+        (old self).fate_of(piece)
+      } else if arrived.has(piece) or (old self).fate_of(piece) == Fate.arrived {
+        Fate.arrived
+      } else {
+        Fate.lost
+      }
+  }
+
+  claim if every piece: PieceNumber { @fate_of(piece) == (old self).fate_of(piece) } {
+    identical(self, old self)
+  }
+
+  for at, piece in arrived {
+    invariant every other: PieceNumber {
+      @fate_of(other)
+        == if first <= other <= last and arrived[..at].has(other) {
+          Fate.arrived
+        } else {
+          (old self).fate_of(other)
+        }
+    }
+
+    invariant if every other: PieceNumber {
+      if first <= other <= last and arrived.has(other) { (old self).fate_of(other) == Fate.arrived }
+    } {
+      identical(self, old self)
+    }
+
+    if first <= piece <= last { @add_arrival(piece) }
+  }
+
+  @add_losses(first, last)
+}
+
 // Counts as lost each piece from `first` to `last` that has no fate yet.
 pub fn Waiting.add_losses(edit self, first: PieceNumber, last: PieceNumber) {
   proved require first <= last
