@@ -296,3 +296,13 @@ test "a vast span can wait, and be settled a part at a time" {
   expect tuner.tally() == Tally { arrived: 1, lost: 99 }
   expect tuner.report(top, :lost) == :not_sent
 }
+
+test "reports that are too far apart to show a burst leave the channel unmeasured" {
+  var tuner = Tuner(readme_limits, 0.001)
+  for piece in 0..1_000_000 by 100 {
+    tuner.report(piece, if piece % 3_300 == 0 { :lost } else { :arrived })
+  }
+
+  expect tuner.tally() == Tally { arrived: 9_696, lost: 304 } and tuner.channel() is not none
+  expect tuner.advise() == :unmeasured(Plan { block_size: 32, repair_count: 16, depth: 4 })
+}
