@@ -172,10 +172,9 @@ pub fn Tuner.channel(self) -> Channel? {
 // Fits the channel, rates every permitted plan on it, and says which to use.
 pub fn Tuner.advise(self) -> Advice {
   claim is_permitted(advised_plan(result), @planner.limits)
-  claim if @channel() is some(fitted) {
+  claim (result is :unmeasured(_)) == not @history.is_measured()
+  claim if @channel() is some(fitted) and @history.is_measured() {
     is_right(result, @planner.ratings(fitted), @planner.target)
-  } else {
-    result is :unmeasured(_)
   }
 
   @planner.advise(@channel())

@@ -306,3 +306,29 @@ test "reports that are too far apart to show a burst leave the channel unmeasure
   expect tuner.tally() == Tally { arrived: 9_696, lost: 304 } and tuner.channel() is not none
   expect tuner.advise() == :unmeasured(Plan { block_size: 32, repair_count: 16, depth: 4 })
 }
+
+type NearbyPiece = Int where 0 <= it < 60
+type SmallMemory = Int where 1 <= it <= 5
+
+test "the advice is a new tuner's unless two reports that it learns from are close" (
+  memory: SmallMemory,
+  settled: NearbyPiece?,
+  reports: List<(NearbyPiece, Fate)>,
+) {
+  var tuner = Tuner(readme_limits, 0.001, memory: memory)
+  cautious = tuner.advise()
+  if settled is some(mark) { tuner.set_marks(60, mark) }
+  for (piece, fate) in reports { tuner.report(piece, fate) }
+
+  pieces = Set.of(reports.map(report => report.0)).keys().sorted()
+  learned = pieces.filter(piece => piece < (settled else 60))
+  kept = learned.last_items(memory)
+  if kept.any(a => kept.any(b => a != b and (a - b).abs() <= 8)) {
+    expect tuner.advise() == Planner(readme_limits, 0.001).advise(tuner.channel())
+    expect tuner.advise() is not :unmeasured(_)
+  } else {
+    expect tuner.advise() == cautious
+  }
+
+  expect (tuner.channel() is none) == kept.is_empty()
+}

@@ -277,6 +277,20 @@ pub spec fn History.count_of(self, fate: Fate) -> Int {
   @fates.entries().count(entry => entry.value == fate)
 }
 
+// Whether this piece has a part in the tally and the fit.
+pub spec fn History.learns_from(self, piece: PieceNumber) -> Bool {
+  @is_settled(piece) and @fate_of(piece) is not none
+}
+
+// Whether some two of those pieces are close enough together to show a burst.
+pub spec fn History.is_measured(self) -> Bool {
+  any earlier: PieceNumber {
+    any later: PieceNumber {
+      @learns_from(earlier) and @learns_from(later) and 1 <= later - earlier <= 8
+    }
+  }
+}
+
 pub spec fn History.refuses_marks(self, sent: Int, settled: Int) -> Bool {
   settled > sent or (@marks is none and @count_of(:arrived) + @count_of(:lost) > 0)
 }
