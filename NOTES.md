@@ -4,7 +4,6 @@
 SPEC.md leaves these open. Each has the answer that the package gives today. In the first three, that answer can call a plan adequate that misses the target by far. Their figures are from simulated links, with the README's limits and its target of 0.1%.
 
 - **What if a burst loses only some of its pieces, or a good spell loses a few?** In the model, a good spell loses nothing and a burst loses everything, so such bursts seem short. If bursts of 30 lose half of their pieces, a plan that's rated at 0.05% fails 4.4% of blocks. The alternative is a loss rate for each state (Gilbert-Elliott), which needs more reports and a slower fit.
-- **What if reports are too far apart to show the bursts?** The fit then gives bursts of about two pieces, and the advice doesn't say that this is a guess. With each 100th piece reported and bursts of 20, a plan that's rated at 0.07% fails 4.8% of blocks. The alternative is to answer `:unmeasured`, or to assume the longest bursts that the reports allow.
 - **May a Tuner be copied?** Yes, like any value. The copies then give out the same block numbers, so putting back an earlier one can give a block another plan. The alternative is a `unique type`, which a caller couldn't copy even to try something out.
 - **What is "cheapest"?** The least overhead, which is repair pieces per data piece. Ties go to the shorter delay, then the lower failure chance, then the shallower depth.
 - **What is the target?** The greatest chance that one block may have of failing, whatever its size. A block survives if no more of its pieces are lost than it has repair pieces, as with a Reed-Solomon code.
@@ -15,7 +14,7 @@ SPEC.md leaves these open. Each has the answer that the package gives today. In 
 ## Rules that must always hold
 1. No plan exceeds my overhead or delay limit, or has a block size, repair count or depth that I didn't permit.
 2. A plan that's called adequate meets my target on the fitted channel, and no permitted plan that meets it is cheaper.
-3. I'm told that my target is unreachable exactly when no permitted plan meets it.
+3. Once the channel is measured, I'm told that my target is unreachable exactly when no permitted plan meets it.
 4. A block keeps the plan it started with.
 5. Repeating a report that was accepted changes nothing, however much later it comes.
 6. A piece that I haven't reported is never counted as lost.
@@ -26,7 +25,8 @@ SPEC.md leaves these open. Each has the answer that the package gives today. In 
 ## Other rules
 - The fit adds one imagined arrival and one imagined loss to the reports, so a clean record of n pieces gives a loss rate of 1 / (n + 2) and never 0. The tally doesn't include them. For the correlation, it imagines one piece that keeps the state of the one before, and one that doesn't.
 - Losses that are spread more evenly than by chance are treated as independent.
-- With no reports, the plan offered is the safest one for a channel that loses 5% in bursts of about four.
+- The advice is `:unmeasured` unless some two of the reports that the tuner learns from are at most 8 pieces apart. The tally and the fitted channel are still shown.
+- While the channel is unmeasured, the plan offered is the safest one for a channel that loses 5% in bursts of about four.
 - If plans are equally close to an unreachable target, the cheaper is offered.
 - Failure chances are compared as floats, so rounding can decide between two that differ only in their last digits, or between a chance and a target that do.
 - A number that's listed twice in the limits counts once.

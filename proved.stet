@@ -148,7 +148,9 @@ pub proof fn advice_is_never_wrong_about_the_target(tuner: Tuner, plan: Plan) {
   claim if tuner.channel() returns some(fitted)
       and tuner.advise() returns advice
       and failure_chance(fitted, plan) returns chance {
-    if chance <= tuner.planner.target {
+    if not tuner.is_measured() {
+      advice is :unmeasured(_)
+    } else if chance <= tuner.planner.target {
       advice is :adequate(_)
     } else {
       advice is :unreachable(_) or advised_plan(advice) != plan

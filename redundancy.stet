@@ -169,15 +169,16 @@ pub fn Tuner.channel(self) -> Channel? {
   fit(@history)
 }
 
-// Fits the channel, rates every permitted plan on it, and says which to use.
+// Fits the channel, rates every permitted plan on it, and says which to use. The channel is
+// unmeasured unless some two of the reports that it's fitted to are at most 8 pieces apart.
 pub fn Tuner.advise(self) -> Advice {
   claim is_permitted(advised_plan(result), @planner.limits)
-  claim (result is :unmeasured(_)) == not @history.is_measured()
-  claim if @channel() is some(fitted) and @history.is_measured() {
+  claim (result is :unmeasured(_)) == not @is_measured()
+  claim if @channel() is some(fitted) and @is_measured() {
     is_right(result, @planner.ratings(fitted), @planner.target)
   }
 
-  @planner.advise(@channel())
+  @planner.advise(if @history.has_close_reports() { @channel() } else { none })
 }
 
 // Starts `plan.depth` new blocks, which keep this plan whatever the tuner learns later. It needn't
@@ -220,6 +221,8 @@ pub fn failure_chance(model: Channel, plan: Plan) -> Chance {
 pub spec fn Tuner.has_started(self, block: Int) -> Bool { block < @under_way.started }
 
 pub spec fn Tuner.has_sent(self, piece: PieceNumber) -> Bool { @history.has_sent(piece) }
+
+pub spec fn Tuner.is_measured(self) -> Bool { @history.is_measured() }
 
 // Whether this report is known already, is overruled by an arrival, or is too old to keep.
 pub spec fn Tuner.has_heard(self, piece: PieceNumber, fate: Fate) -> Bool {

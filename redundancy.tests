@@ -332,3 +332,23 @@ test "the advice is a new tuner's unless two reports that it learns from are clo
 
   expect (tuner.channel() is none) == kept.is_empty()
 }
+
+test "two reports measure the channel if they're at most 8 pieces apart" {
+  var tuner = Tuner(readme_limits, 0.001)
+  tuner.report(0, :arrived)
+  expect tuner.advise() is :unmeasured(_)
+  var closer = copy tuner
+  tuner.report(9, :arrived)
+  expect tuner.advise() is :unmeasured(_)
+  closer.report(8, :arrived)
+  expect closer.advise() is :unreachable(_)
+}
+
+test "a report that's waiting doesn't measure the channel" {
+  var tuner = Tuner(readme_limits, 0.001)
+  tuner.set_marks(10, 8)
+  for piece in [0, 8] { tuner.report(piece, :arrived) }
+  expect tuner.advise() is :unmeasured(_)
+  tuner.set_marks(10, 9)
+  expect tuner.advise() is :unreachable(_)
+}

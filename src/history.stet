@@ -9,6 +9,9 @@ import ./waiting { Waiting }
 pub type PieceNumber = Int where it >= 0
 pub type Capacity = Int where it >= 1
 
+// Reports that are further apart than this say too little about how long a burst is.
+const widest_close_gap = 8
+
 // What became of a report.
 pub type Receipt =
   | recorded
@@ -269,6 +272,40 @@ pub fn History.tally(self) -> Tally {
 
   fates = @fates.iter().map((_, fate) => fate)
   Tally { arrived: fates.count(fate => fate is :arrived), lost: fates.count(fate => fate is :lost) }
+}
+
+// Whether any two of the settled reports that are kept are close together.
+pub fn History.has_close_reports(self) -> Bool {
+  claim result == @is_measured()
+
+  var before: PieceNumber? = none
+  for entry in @fates.iter() {
+    // The pieces that are done end at `before`, and no two of them are close.
+    invariant if before is some(latest) { @learns_from(latest) }
+    invariant every piece: PieceNumber {
+      if @fates.has(piece) {
+        (before is some(latest) and piece <= latest)
+          != _rest.entries().any(next => next.key == piece)
+      }
+    }
+
+    invariant every a: PieceNumber {
+      every b: PieceNumber {
+        if before is some(latest) and @fates.has(a) and @fates.has(b) and a < b <= latest {
+          b - a > widest_close_gap
+        }
+      }
+    }
+
+    if before is some(earlier) and entry.key - earlier <= widest_close_gap {
+      prove @learns_from(entry.key) and earlier < entry.key
+      return true
+    }
+
+    before = entry.key
+  }
+
+  false
 }
 
 // The claims are written in terms of these definitions.

@@ -9,7 +9,7 @@ pub type Advice =
   | adequate(Rating)
   // No permitted plan meets the target, and this is the one that comes closest.
   | unreachable(Rating)
-  // Nothing is known of the channel, so this is a cautious plan to start with, and no promise.
+  // Too little is known of the channel, so this is a cautious plan to start with, and no promise.
   | unmeasured(Plan)
 
 pub data NoPlanFits {}
