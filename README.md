@@ -20,8 +20,19 @@ fn main() {
   // At most one block in a thousand may fail.
   var tuner = Tuner(limits, 0.001)
 
-  // Pass on what the receiver says. Here the last 3 pieces of each 100 were lost.
-  for piece in 0..5_000 { tuner.report(piece, if piece % 100 < 97 { :arrived } else { :lost }) }
+  // 6,000 pieces have been sent, and those below 5,000 have arrived or timed out.
+  (sent, settled) = (6_000, 5_000)
+  tuner.set_marks(sent, settled)
+
+  // Pass on each arrival as you hear of it, and each loss as it times out. Here the last 3 pieces
+  // of each 100 were lost.
+  for piece in 0..sent {
+    if piece % 100 < 97 {
+      tuner.report(piece, :arrived)
+    } else if piece < settled {
+      tuner.report(piece, :lost)
+    }
+  }
 
   plan = match tuner.advise() {
     :adequate(cheapest) => cheapest.plan
@@ -35,9 +46,10 @@ fn main() {
   Console.print("{plan}")  // 32+8 at depth 4
 
   group = tuner.start_group(plan)
-  for slot in group.sending_order() {
+  for at, slot in group.sending_order() {
     // Encode and send the piece here, under the channel's next piece number.
-    Console.print("piece {slot.index} of block {slot.block}")
+    Console.print("number {sent + at} is piece {slot.index} of block {slot.block}")
+    tuner.set_marks(sent + at + 1, settled)
   }
 
   for block in group.blocks() { tuner.finish_block(block) }
@@ -50,10 +62,11 @@ demo/main.stet is a whole sender on a simulated link whose losses change. Build 
 
 | Call | What it does |
 |-|-|
-| `Tuner(limits, target, memory: 10_000)` | Makes a tuner that learns from the `memory` highest-numbered reports. It fails if no plan fits the limits. |
+| `Tuner(limits, target, memory: 10_000)` | Makes a tuner that learns from the `memory` highest-numbered settled reports. It fails if no plan fits the limits. |
+| `set_marks(sent, settled)` | Says that all you've sent is below `sent`, and that you expect no more news of the pieces below `settled`. Neither mark goes back. It fails if `settled` is above `sent`, or if the tuner has reports and has never had marks. |
 | `report(piece, fate)` | Reports one piece as `:arrived` or `:lost`, in any order and any number of times. |
 | `report_span(first, last, arrived)` | Reports that of these pieces, the listed ones arrived and the rest were lost. |
-| `advise()` | Returns the cheapest adequate plan, or the closest if the target is unreachable, or a cautious one if there are no reports. |
+| `advise()` | Returns the cheapest adequate plan, or the closest if the target is unreachable, or a cautious one if the channel is unmeasured. |
 | `start_group(plan)` | Starts `plan.depth` interleaved blocks. It fails if the plan is outside the limits. |
 | `plan_of(block)`, `finish_block(block)` | Looks up a block's plan, and forgets it. Finish each block, or its entry stays in memory. |
 | `channel()`, `tally()`, `fate_of(piece)` | Shows the fitted model, and the reports behind it. |
@@ -64,12 +77,15 @@ demo/main.stet is a whole sender on a simulated link whose losses change. Build 
 - **Delay** is the time to send one group: depth × (data + repair) × `piece_interval`. Take the time in transit off your deadline to get `max_delay`. A Duration is whole microseconds, so round the interval up.
 - **A block survives** if it loses no more pieces than it has repair pieces, as with Reed-Solomon. A code that needs a few spare pieces will fail more often than its rating says.
 - **Number pieces in the order they're sent,** data and repair alike, from 0 or any higher number. The numbers mustn't wrap around or start again.
-- **Report losses as promptly as arrivals.** A piece with no report is unknown, so a channel looks cleaner than it is if its losses are reported late, and perfectly clean if they're never reported or are over `memory` pieces late. If you learn of losses by a timeout, hold the arrivals back as long, and report both with `report_span`.
-- **Report runs of neighboring pieces.** Reports that are further apart than a burst is long can't show it, and the plan will be too weak.
-- **Check a receiver's numbers against what you've sent.** The tuner believes them, and a long span from far ahead pushes out every real report.
+- **Give marks before your first report, and keep both moving.** A report at or above the sent mark is answered `:not_sent`, a span that ends there is refused whole, and both count as never made. Any other report at or above the settled mark *waits*: it shows in `fate_of` and can be corrected, but has no part in the tally, the fit or the advice until that mark passes it. So if you find losses by a timeout, keep the settled mark that far behind.
+- **Without marks,** every report is believed and counts at once. Losses that are reported late then make the channel look cleaner than it is, and one corrupt span from far ahead pushes out every real report.
+- **Report losses too.** A piece with no report is unknown, even below the settled mark, so a channel looks perfectly clean if only its arrivals are reported.
+- **Report runs of neighboring pieces.** The advice is `:unmeasured` unless some two of the reports that the tuner learns from are at most 8 pieces apart. That rule has a limit: a few close reports, even one pair, are enough to pass it. If the rest are further apart than a burst is long, they can't show it, and a plan that's called adequate may still be far too weak.
 - **A failure chance is only as good as the fit,** and has no safety margin. A fit that has seen few bursts is rough, so for a channel that seldom loses anything, raise `memory` or tighten the target. On a channel whose bursts lose only some of their pieces, blocks can fail a hundred times as often as their rating says.
 
 With the default memory and a few hundred plans, a report takes under 0.1 µs and `advise` about 0.2 ms, or 50 ms if the gaps between reports are all different. With two million plans, `advise` takes about 0.1 s, and the longest block (65,535 + 65,535) takes about 7 s to rate. Only the plans that fit the limits cost time, so the lists can be long. `sending_order` takes 16 bytes for each piece in the group.
+
+**Waiting reports cost memory** on top of `memory`, with no limit but the gap between your marks, so they pile up if the settled mark stops. Each takes about 30 bytes, and up to about twice that. In a span, each arrival costs that much, and so does each unbroken run of losses, however long. A report that waits takes about 0.3 µs in all, or 2 µs if ten million are waiting and they come in no order.
 
 ## What's proved
 **Plans**

@@ -25,16 +25,21 @@ fn Link.send(edit self, weather: Weather) -> Bool {
 // Sends one group of blocks, and returns how many of them lost too many pieces to be rebuilt.
 fn send_group(edit tuner: Tuner, edit link: Link, weather: Weather, plan: Plan) -> Int {
   group = tuner.start_group(plan)
+  group_start = link.sent
   var losses = Map<Int, Int>()
   for slot in group.sending_order() {
     // A real sender would encode piece slot.index of block slot.block here, and report its fate
     // later, on hearing from the receiver.
     piece = link.sent
     has_arrived = link.send(weather)
+    tuner.set_marks(link.sent, group_start)
     tuner.report(piece, if has_arrived { :arrived } else { :lost })
     if not has_arrived { losses.increment(slot.block) }
   }
 
+  // The group's reports have been waiting, and now they're all in. A sender that finds losses by a
+  // timeout would keep its settled mark that far behind.
+  tuner.set_marks(link.sent, link.sent)
   for block in group.blocks() { tuner.finish_block(block) }
   losses.count((_, lost) => lost > plan.repair_count)
 }

@@ -32,7 +32,25 @@ fn learn_from_a_million_reports() {
   if not fitted.mean_burst().is_near(5.0, 0.01) { panic("the fit is {fitted}") }
 }
 
+// Two million arrivals wait, newest first, and then one span says that all the rest were lost.
+fn settle_two_million_reports() {
+  var tuner = Tuner(Limits { ..wide, depths: [8] }, 0.001, memory: 1_000_000)
+  tuner.set_marks(Int.max_value(), 0)
+  for piece in reverse 0..2_000_000 {
+    if piece % 100 < 95 { tuner.report(piece, :arrived) }
+  }
+
+  tuner.report_span(0, Int.max_value() - 1, [])
+  if tuner.advise() is not :unmeasured(_) { panic("the advice is {tuner.advise()}") }
+
+  tuner.set_marks(Int.max_value(), 2_000_000)
+  if tuner.tally().lost != 50_000 { panic("the tally is {tuner.tally()}") }
+  tuner.set_marks(Int.max_value(), Int.max_value())
+  if tuner.tally().lost != 1_000_000 { panic("the last tally is {tuner.tally()}") }
+}
+
 fn main() {
   choose_among_two_million_plans()
   learn_from_a_million_reports()
+  settle_two_million_reports()
 }
