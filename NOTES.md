@@ -1,15 +1,7 @@
 # Notes
 
 ## Open questions
-SPEC.md leaves these open. Each has the answer that the package gives today. In the first three, that answer can call a plan adequate that misses the target by far. Their figures are from simulated links, with the README's limits and its target of 0.1%.
-
-- **What if a burst loses only some of its pieces, or a good spell loses a few?** In the model, a good spell loses nothing and a burst loses everything, so such bursts seem short. If bursts of 30 lose half of their pieces, a plan that's rated at 0.05% fails 4.4% of blocks. The alternative is a loss rate for each state (Gilbert-Elliott), which needs more reports and a slower fit.
-- **May a Tuner be copied?** Yes, like any value. The copies then give out the same block numbers, so putting back an earlier one can give a block another plan. The alternative is a `unique type`, which a caller couldn't copy even to try something out.
-- **What is "cheapest"?** The least overhead, which is repair pieces per data piece. Ties go to the shorter delay, then the lower failure chance, then the shallower depth.
-- **What is the target?** The greatest chance that one block may have of failing, whatever its size. A block survives if no more of its pieces are lost than it has repair pieces, as with a Reed-Solomon code.
-- **What is a plan's delay?** The time to send one whole group of interleaved blocks: depth × (data + repair) × the interval between pieces. The time in transit isn't included.
-- **What if two reports of a piece disagree?** It arrived, whichever report came first. A piece can be given up on and then turn up, but can't stop having arrived.
-- **How long does a report matter?** Channels change, so only the highest-numbered reports are kept, 10,000 of them unless the caller says otherwise.
+None.
 
 ## Rules that must always hold
 1. No plan exceeds my overhead or delay limit, or has a block size, repair count or depth that I didn't permit.
@@ -23,6 +15,13 @@ SPEC.md leaves these open. Each has the answer that the package gives today. In 
 9. Moving a mark never counts an unreported piece as lost, and never lets a repeated report count again.
 
 ## Other rules
+- In the model, a burst loses everything and a good spell loses nothing. So bursts that lose only some of their pieces seem short, and a plan can miss the target by far.
+- The cheapest plan has the least overhead, which is repair pieces per data piece. Ties go to the shorter delay, then the lower failure chance, then the shallower depth.
+- The target is the greatest chance that one block may have of failing, whatever its size. A block survives if no more of its pieces are lost than it has repair pieces.
+- A plan's delay is the time to send one whole group: depth × (data + repair) × the interval between pieces. The time in transit isn't included.
+- If two reports of a piece disagree, it arrived, whichever report came first.
+- The tuner learns from only the highest-numbered settled reports, 10,000 of them unless the caller says otherwise. Without marks, every report is settled.
+- A Tuner may be copied, like any value. The copies give out the same block numbers, so putting back an earlier one can give a block another plan.
 - The fit adds one imagined arrival and one imagined loss to the reports, so a clean record of n pieces gives a loss rate of 1 / (n + 2) and never 0. The tally doesn't include them. For the correlation, it imagines one piece that keeps the state of the one before, and one that doesn't.
 - Losses that are spread more evenly than by chance are treated as independent.
 - The advice is `:unmeasured` unless some two of the reports that the tuner learns from are at most 8 pieces apart. The tally and the fitted channel are still shown.
