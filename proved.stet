@@ -1,6 +1,7 @@
 // Laws about several calls. This file is only here for its proofs, and users can't import it.
 
 import ./redundancy { Channel, Depth, Fate, PieceNumber, Plan, Planner, Tuner, failure_chance }
+import ./src/history { the_same_reports_are_kept }
 import ./src/planner { advised_plan }
 
 // The calls that can change a Tuner today. An `edit self` method that's missing here still has to
@@ -12,14 +13,19 @@ pub type Call =
   | start_group(Plan)
   | finish_block(Int)
 
-fn make(edit tuner: Tuner, call: Call) {
+// Returns false if the call was refused, or its piece wasn't sent.
+fn make(edit tuner: Tuner, call: Call) -> ignorable Bool {
   match call {
-    :set_marks(sent, settled) => tuner.set_marks(sent, settled) catch _ {}
-    :report(piece, fate) => tuner.report(piece, fate)
-    :report_span(first, last, arrived) => tuner.report_span(first, last, arrived) catch _ {}
-    :start_group(plan) => _ = tuner.start_group(plan) catch _ { return }
+    :set_marks(sent, settled) => tuner.set_marks(sent, settled) catch _ { return false }
+    :report(piece, fate) => if tuner.report(piece, fate) is :not_sent { return false }
+    :report_span(first, last, arrived) => tuner.report_span(first, last, arrived) catch _ {
+      return false
+    }
+    :start_group(plan) => _ = tuner.start_group(plan) catch _ { return false }
     :finish_block(block) => tuner.finish_block(block)
   }
+
+  true
 }
 
 pub fn a_block_keeps_its_plan(edit tuner: Tuner, block: Int, calls: [Call]) {
@@ -111,6 +117,66 @@ spec fn says_lost(call: Call, piece: PieceNumber) -> Bool {
     :report_span(first, last, arrived) => first <= piece <= last and not arrived.has(piece)
     :set_marks(_, _) | :start_group(_) | :finish_block(_) => false
   }
+}
+
+// Two new tuners learn the same if their accepted, settled reports say the same. So the order
+// doesn't matter, nor which reports came in spans, nor when the marks moved or whether there are
+// any.
+pub fn only_the_settled_reports_matter(
+  edit a: Tuner,
+  a_calls: [Call],
+  edit b: Tuner,
+  b_calls: [Call],
+) -> ProofOnly<Bool> {
+  proved require agrees(a, []) and agrees(b, []) and a.recorded().capacity == b.recorded().capacity
+
+  claim result
+
+  a_accepted = make_all(edit a, a_calls)
+  b_accepted = make_all(edit b, b_calls)
+  spec say_the_same = every piece: PieceNumber {
+    settled_fate(a, a_accepted, piece) == settled_fate(b, b_accepted, piece)
+  }
+
+  prove if say_the_same { a.recorded().learns_as(b.recorded()) } by {
+    the_same_reports_are_kept(a.recorded(), b.recorded())
+  }
+
+  has_same_tally = a.tally() == b.tally()
+  proof_only(not say_the_same or (has_same_tally and a.recorded().learns_as(b.recorded())))
+}
+
+// Returns the calls that were accepted.
+fn make_all(edit tuner: Tuner, calls: [Call]) -> List<Call> {
+  proved require agrees(tuner, [])
+
+  claim agrees(tuner, result) and tuner.recorded().capacity == (old tuner).recorded().capacity
+
+  var accepted = List<Call>()
+  for call in calls {
+    invariant agrees(tuner, accepted)
+    invariant tuner.recorded().capacity == (old tuner).recorded().capacity
+
+    if make(edit tuner, call) { accepted.push(call) }
+  }
+
+  accepted
+}
+
+// Whether each piece has the fate that these calls gave it, unless it's too old to keep.
+pub spec fn agrees(tuner: Tuner, accepted: [Call]) -> Bool {
+  every piece: PieceNumber {
+    tuner.recorded().is_too_old(piece) or tuner.fate_of(piece) == reported_fate(accepted, piece)
+  }
+}
+
+spec fn reported_fate(calls: [Call], piece: PieceNumber) -> Fate? {
+  if calls.any(call => reaches(call, piece) and not says_lost(call, piece)) { return Fate.arrived }
+  if calls.any(call => says_lost(call, piece)) { Fate.lost } else { none }
+}
+
+spec fn settled_fate(tuner: Tuner, accepted: [Call], piece: PieceNumber) -> Fate? {
+  if tuner.recorded().is_settled(piece) { reported_fate(accepted, piece) } else { none }
 }
 
 // A caller who checks a rating gets the same answer.

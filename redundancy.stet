@@ -218,6 +218,8 @@ pub fn failure_chance(model: Channel, plan: Plan) -> Chance {
 
 // The claims are written in terms of these definitions.
 
+internal spec fn Tuner.recorded(self) -> History { @history }
+
 pub spec fn Tuner.has_started(self, block: Int) -> Bool { block < @under_way.started }
 
 pub spec fn Tuner.has_sent(self, piece: PieceNumber) -> Bool { @history.has_sent(piece) }

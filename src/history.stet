@@ -461,3 +461,63 @@ proof fn earlier_pieces_are_too_old(history: History, start: PieceNumber, last: 
     pigeonhole(run, piece => piece, kept)
   }
 }
+
+// Whether each report that `other` learns from is one that this learns from too, or has let go.
+pub spec fn History.has_seen_all_of(self, other: History) -> Bool {
+  every piece: PieceNumber {
+    if other.learns_from(piece) {
+      @is_too_old(piece) or (@learns_from(piece) and @fate_of(piece) == other.fate_of(piece))
+    }
+  }
+}
+
+// Whether the tally and the fit have the same reports to read in both.
+pub spec fn History.learns_as(self, other: History) -> Bool {
+  @fates.entries() == other.fates.entries()
+}
+
+// Two histories of one size that have seen the same reports have let the same ones go.
+pub proof fn the_same_reports_are_kept(a: History, b: History) {
+  require a.capacity == b.capacity and a.has_seen_all_of(b) and b.has_seen_all_of(a)
+
+  claim a.learns_as(b)
+  claim every fate: Fate { a.count_of(fate) == b.count_of(fate) }
+
+  prove every piece: PieceNumber {
+    if a.learns_from(piece) { not b.is_too_old(piece) }
+  } by {
+    is_kept_by_both(a, b, piece)
+  }
+
+  prove every piece: PieceNumber {
+    if b.learns_from(piece) { not a.is_too_old(piece) }
+  } by {
+    is_kept_by_both(b, a, piece)
+  }
+
+  prove every piece: PieceNumber { a.fates.get(piece) == b.fates.get(piece) }
+
+  sorted.same_lookups_mean_same_entries(a.fates.entries(), b.fates.entries())
+}
+
+// If `b` were full of later pieces, `a` would have those and this one too, which wouldn't fit.
+proof fn is_kept_by_both(a: History, b: History, piece: PieceNumber) {
+  require a.capacity == b.capacity and a.has_seen_all_of(b) and a.learns_from(piece)
+
+  claim not b.is_too_old(piece)
+
+  if b.is_too_old(piece) {
+    in_a = a.fates.entries().map(entry => Int(entry.key))
+    in_b = b.fates.entries().map(entry => Int(entry.key))
+    prove every other: PieceNumber { a.fates.has(other) == in_a.has(other) }
+    prove every other: PieceNumber { b.fates.has(other) == in_b.has(other) }
+    prove a.fates.has(piece)
+    prove every other: PieceNumber {
+      if b.fates.has(other) { b.learns_from(other) and a.fates.has(other) }
+    }
+
+    prove in_b.all_distinct(key => key)
+    prove every key in in_b { in_a.has(key) }
+    pigeonhole(in_b, key => key, in_a)
+  }
+}
