@@ -92,18 +92,25 @@ With the default memory and a few hundred plans, a report takes under 0.1 µs an
 - Every plan that's advised, or that a block starts with, is within the overhead and delay limits and uses only the numbers that you listed. A tuner is refused only if no plan fits, and a group only if its plan doesn't.
 - Every permitted plan is rated once, and its rating is what `failure_chance` gives for that plan and channel. Both equal a plain recurrence, in floats, that rates one plan at a time. That the recurrence gives the true chance is only tested.
 - A block of one piece with no repair gets the same rating at every depth.
-- Going by those ratings, an adequate plan meets the target, and no plan that meets it is cheaper. The target is called unreachable exactly when no plan meets it, and then the closest plan is given. Ties are broken as NOTES.md says.
+- Going by those ratings, an adequate plan meets the target, and no plan that meets it is cheaper. On a measured channel, the target is called unreachable exactly when no plan meets it, and then the closest plan is given. Ties are broken as NOTES.md says.
+- A Tuner's advice is unmeasured exactly when no two of the reports that it learns from are at most 8 pieces apart.
 
 **Blocks**
 - A block keeps the plan it started with until it's finished, whatever else is called, and never has one again. `finish_block` forgets just that block, and says truly whether it was under way.
 - A group's sending order has each piece of its blocks, and puts each block's pieces `depth` apart.
 
 **Reports**
-- Repeating a report or a span changes nothing, whatever was called in between.
+- Repeating a report or a span that was accepted changes nothing, whatever was called in between, `set_marks` included.
 - A piece is only recorded as lost if a report said so.
-- A report or a span gives each of its pieces the fate that it says, unless the piece is known to have arrived or is too old to keep. Any other piece stays as it was, unless it's now too old. A piece is too old only if `memory` later ones are kept.
-- A report's receipt says what became of it. A span is refused only if it runs backward or lists an arrival outside itself, and then nothing changes.
-- The tally and the fitted loss rate come from just the reports that are kept. `count_pairs`, which prepares reports for the fit of the correlation, pairs each with the one before, at their true distance. The rest of that fit is only tested.
+- An accepted report or span gives each of its pieces the fate that it says, unless the piece is known to have arrived or is too old to keep. Any other piece stays as it was, unless it's now too old. A piece is too old only if it's settled, and `memory` later settled ones are kept.
+- A report's receipt says what became of it. A span is refused only if it runs backward, lists an arrival outside itself or reaches the sent mark, and then nothing changes.
+- The tally and the fitted loss rate come from just the settled reports that are kept. `count_pairs`, which prepares reports for the fit of the correlation, pairs each with the one before, at their true distance. The rest of that fit is only tested.
+
+**Marks**
+- Marks are refused exactly when the table above says, and then nothing changes. Otherwise each moves up to the number given, and never back. No other call moves them.
+- A report or span that reaches a piece at or above the sent mark changes nothing.
+- Moving a mark gives no piece a fate and changes none, except that a piece may become too old.
+- Two tuners with the same `memory` learn from the same reports, and give the same tally, if their accepted reports of settled pieces say the same. The order doesn't matter, nor which came in spans, nor when the marks moved, nor whether one tuner has no marks. That their fits and advice are then equal is only tested.
 
 No index or integer arithmetic can fail.
 
@@ -122,5 +129,6 @@ No index or integer arithmetic can fail.
 - That listing the plans is quick when few of them fit.
 - That the fitted correlation is the best one, against a score that shares no code with the fit, with gaps of up to billions of pieces between reports. It's found by a numerical search.
 - That the fit finds a simulated channel with all, half or a third of its pieces reported, and measures bursts of up to 300 million pieces.
-- Which plan a Tuner offers before it has any reports.
-- That the order of the reports doesn't matter, and that a span equals a report for each of its pieces.
+- Which plan a Tuner offers while the channel is unmeasured, and which reason is given for a refused span or refused marks.
+- That a tuner with marks has the fit and the advice of one without, which was given just the settled reports in another order.
+- That a vast span is quick and small, whether or not it waits.
