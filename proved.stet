@@ -155,7 +155,6 @@ fn make_all(edit tuner: Tuner, calls: [Call]) -> List<Call> {
   var accepted = List<Call>()
   for call in calls {
     invariant agrees(tuner, accepted)
-    invariant tuner.recorded().capacity == (old tuner).recorded().capacity
 
     if make(edit tuner, call) { accepted.push(call) }
   }

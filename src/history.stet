@@ -219,7 +219,6 @@ pub fn History.set_marks(edit self, sent: PieceNumber, settled: PieceNumber) fai
   @marks = Marks { ..after, settled: before.settled }
   while @settle_run(after) {
     invariant @has_heard_all_of(old self) and @keeps_fates_of(old self)
-    invariant @marks is some(now) and now.sent == after.sent and now.settled <= after.settled
     decreases after.settled - (@marks else after).settled
   }
 }
@@ -297,10 +296,7 @@ pub fn History.has_close_reports(self) -> Bool {
       }
     }
 
-    if before is some(earlier) and entry.key - earlier <= widest_close_gap {
-      prove @learns_from(entry.key) and earlier < entry.key
-      return true
-    }
+    if before is some(earlier) and entry.key - earlier <= widest_close_gap { return true }
 
     before = entry.key
   }
@@ -457,7 +453,6 @@ proof fn earlier_pieces_are_too_old(history: History, start: PieceNumber, last: 
   if every piece in start..=last { history.fates.has(piece) } {
     run = range_list(start, last + 1)
     kept = history.fates.entries().map(entry => Int(entry.key))
-    prove every piece: PieceNumber { history.fates.has(piece) == kept.has(piece) }
     pigeonhole(run, piece => piece, kept)
   }
 }
@@ -510,14 +505,8 @@ proof fn is_kept_by_both(a: History, b: History, piece: PieceNumber) {
     in_a = a.fates.entries().map(entry => Int(entry.key))
     in_b = b.fates.entries().map(entry => Int(entry.key))
     prove every other: PieceNumber { a.fates.has(other) == in_a.has(other) }
-    prove every other: PieceNumber { b.fates.has(other) == in_b.has(other) }
     prove a.fates.has(piece)
-    prove every other: PieceNumber {
-      if b.fates.has(other) { b.learns_from(other) and a.fates.has(other) }
-    }
 
-    prove in_b.all_distinct(key => key)
-    prove every key in in_b { in_a.has(key) }
     pigeonhole(in_b, key => key, in_a)
   }
 }

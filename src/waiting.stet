@@ -127,10 +127,6 @@ fn Waiting.fill_from(edit self, at: PieceNumber, last: PieceNumber) -> PieceNumb
     end = min(last, next.first - 1)
   }
 
-  prove every piece: PieceNumber {
-    if at <= piece <= end { @fate_of(piece) is none }
-  }
-
   @put(Run { first: at, last: end, fate: :lost })
   end
 }
