@@ -6,13 +6,17 @@ None.
 ## Rules that must always hold
 1. No plan exceeds my overhead or delay limit, or has a block size, repair count or depth that I didn't permit.
 2. A plan that's called adequate meets my target on the fitted channel, and no permitted plan that meets it is cheaper.
-3. Once the channel is measured, I'm told that my target is unreachable exactly when no permitted plan meets it.
+3. Once the channel is measured, `advise` tells me that my target is unreachable exactly when no permitted plan meets it on the fitted channel.
 4. A block keeps the plan it started with.
 5. Repeating a report that was accepted changes nothing, however much later it comes.
 6. A piece that I haven't reported is never counted as lost.
 7. With marks, a report or span that reaches a piece I haven't sent changes nothing.
-8. With marks, my tally, fit and advice are those of a tuner without marks that was given just my accepted reports below the settled mark, in any order.
+8. With marks, my tally, fit, replays and advice, checked or not, are those of a tuner without marks that was given just my accepted reports below the settled mark, in any order.
 9. Moving a mark never counts an unreported piece as lost, and never lets a repeated report count again.
+10. However the pieces missing from the record turn out, a trial counted as failed did fail, and one counted as survived did survive.
+11. A confirmed or provisional plan is within my limits, meets my target both on the fitted channel and in replay, and no permitted plan that does so is cheaper. On a measured channel, checked advice is unreachable exactly when none does.
+12. A plan is called confirmed exactly when the record bears it out.
+13. Neither a replay nor checked advice changes the tuner.
 
 ## Other rules
 - In the model, a burst loses everything and a good spell loses nothing. So bursts that lose only some of their pieces seem short, and a plan can miss the target by far.
@@ -37,5 +41,13 @@ None.
 - A report at or above the sent mark is answered `:not_sent`. A span that ends there is refused whole as `:not_sent`, unless it also runs backward or lists an arrival outside itself. Both count as never made, so they can be made again once the mark has passed.
 - Any other report at or above the settled mark waits. It gets the usual receipt, shows as the piece's fate, and can be corrected. It takes up none of `memory`, is never too old, and has no part in the tally, the fit or the advice until the settled mark passes it.
 - A report below the settled mark counts as it would without marks, even if it comes after the mark has passed. A span may lie on both sides of the mark.
+- The record is the reports that the tuner learns from, so waiting and forgotten reports have no part in it.
+- A trial is one block laid on the record: data + repair pieces, `depth` apart. One starts at each piece of the record, unless it would end above the record's highest piece.
+- A trial survived if the record has at least as many of its pieces arrived as the plan has data pieces, and failed if it has more of them lost than the plan has repair pieces. Otherwise it's undecided.
+- Any plan can be replayed, even outside the limits or on an unmeasured channel.
+- A plan's risk is the greater of its fitted failure chance and the share of all its trials that failed, or the chance alone if it has no trials. So a plan with no trials isn't ruled out by replay, and can be provisional.
+- Checked advice chooses as `advise` does, with risk in place of failure chance, in ties too. It's unmeasured when `advise` is, with the same plan. A dearer plan is never preferred for being confirmed.
+- The record bears a plan out if it has some trials, and two shares of them are at most the target: the failed and undecided trials together, and the number of pieces in one of its groups.
+- A share of trials is a float, rounded once, so 160 of 160,000 meets a target of 0.001.
 - Blocks are numbered from 0, and a number is never used twice.
 - Block sizes, repair counts and depths go up to 65,535 each.
