@@ -10,6 +10,7 @@ import ./src/history { History }
 import ./src/planner { advised_plan, is_right }
 import ./src/plans { is_permitted }
 import ./src/ratings
+import ./src/replay
 
 must only panic explicitly
 
@@ -30,6 +31,7 @@ pub type Receipt = history.Receipt
 pub type BadSpan = history.BadSpan
 pub type BadMarks = history.BadMarks
 pub type Tally = history.Tally
+pub type Replay = replay.Replay
 
 // What to send next.
 pub type Chance = channel.Chance
@@ -168,6 +170,10 @@ pub fn Tuner.channel(self) -> Channel? {
 
   fit(@history)
 }
+
+// Counts how this plan's blocks would have fared on the record, which is the reports that the tuner
+// learns from. The plan needn't be within the limits, and the channel needn't be measured.
+pub fn Tuner.replay(self, plan: Plan) -> Replay { replay.replay(@history.reports(), plan) }
 
 // Fits the channel, rates every permitted plan on it, and says which to use. The channel is
 // unmeasured unless some two of the reports that it's fitted to are at most 8 pieces apart.
