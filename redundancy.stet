@@ -5,6 +5,7 @@ pub module
 
 import ./src/blocks { Blocks }
 import ./src/channel
+import ./src/checking
 import ./src/fitting { fit, has_loss_rate_of }
 import ./src/history { History }
 import ./src/planner { advised_plan, is_right }
@@ -38,6 +39,8 @@ pub type Chance = channel.Chance
 pub type Channel = channel.Channel
 pub type Rating = ratings.Rating
 pub type Advice = planner.Advice
+pub type CheckedRating = checking.CheckedRating
+pub type CheckedAdvice = checking.CheckedAdvice
 pub type NoPlanFits = planner.NoPlanFits
 pub type Planner = planner.Planner
 
@@ -184,7 +187,17 @@ pub fn Tuner.advise(self) -> Advice {
     is_right(result, @planner.ratings(fitted), @planner.target)
   }
 
-  @planner.advise(if @history.has_close_reports() { @channel() } else { none })
+  @planner.advise(@measured_channel())
+}
+
+// Advises as `advise` does, but holds each plan to its replay as well as to the fitted channel, and
+// says whether the record bears the chosen one out. The channel may still do worse than the record.
+pub fn Tuner.advise_checked(self) -> CheckedAdvice {
+  checking.advise_checked(@planner, @measured_channel(), @history.reports())
+}
+
+fn Tuner.measured_channel(self) -> Channel? {
+  if @history.has_close_reports() { @channel() } else { none }
 }
 
 // Starts `plan.depth` new blocks, which keep this plan whatever the tuner learns later. It needn't

@@ -64,11 +64,13 @@ pub fn Planner.advise(self, channel: Channel?) -> Advice {
     }
   }
 
-  known = channel else return :unmeasured(safest(@ratings(assumed_channel)).plan)
+  known = channel else return :unmeasured(@cautious_plan())
   ratings = @ratings(known)
   if cheapest_adequate(ratings, @target) is some(cheapest) { return :adequate(cheapest) }
   :unreachable(safest(ratings))
 }
+
+internal fn Planner.cautious_plan(self) -> Plan { safest(@ratings(assumed_channel)).plan }
 
 fn cheapest_adequate(ratings: [Rating], target: Chance) -> Rating? {
   claim if result is some(cheapest) {
@@ -94,17 +96,18 @@ fn safest(ratings: [Rating]) -> Rating {
 
   var best = ratings[0]
   for rating in ratings {
-    is_tied = rating.failure_chance == best.failure_chance
-    if rating.failure_chance < best.failure_chance or (is_tied and is_cheaper(rating, best)) {
-      best = rating
-    }
+    if is_safer(rating, best) { best = rating }
   }
 
   best
 }
 
+internal fn is_safer(a: Rating, b: Rating) -> Bool {
+  a.failure_chance < b.failure_chance or (a.failure_chance == b.failure_chance and is_cheaper(a, b))
+}
+
 // Less overhead wins, and then a shorter delay, a lower failure chance and a shallower depth.
-fn is_cheaper(a: Rating, b: Rating) -> Bool {
+internal fn is_cheaper(a: Rating, b: Rating) -> Bool {
   // Cross-multiplying compares the two overheads exactly.
   a_cost = (a.plan.repair_count * b.plan.block_size, a.plan.pieces_per_group())
   b_cost = (b.plan.repair_count * a.plan.block_size, b.plan.pieces_per_group())

@@ -78,6 +78,7 @@ fn expect_agreement(tuner: Tuner, model: Model) {
   unmarked = model.unmarked()
   expect tuner.tally() == unmarked.tally()
   expect tuner.channel() == unmarked.channel() and tuner.advise() == unmarked.advise()
+  expect tuner.advise_checked() == unmarked.advise_checked()
   for piece in 0..piece_count {
     expect tuner.fate_of(piece)
       == if piece < model.settled { unmarked.fate_of(piece) } else { model.reported_fate(piece) }

@@ -1,0 +1,143 @@
+import redundancy { CheckedAdvice, CheckedRating, Fate, Limits, Planner, Rating, Tuner }
+import ./examples { counts, lost_if, plan_of, readme_fate, readme_limits }
+import ./plain_replay { plain_replay }
+
+fn summary(tuner: Tuner) -> Text {
+  (verdict, rating) = match tuner.advise_checked() {
+    :confirmed(cheapest) => ("confirmed", cheapest)
+    :provisional(cheapest) => ("provisional", cheapest)
+    :unreachable(closest) => ("unreachable", closest)
+    :unmeasured(cautious) => return "unmeasured: {cautious}"
+  }
+
+  replay = rating.replay
+  "{verdict}: {rating.plan}, {(replay.survived, replay.failed, replay.undecided)}"
+}
+
+test "an unmeasured channel gets the same cautious plan" {
+  var tuner = Tuner(readme_limits, 0.001)
+  expect summary(tuner) == "unmeasured: 32+16 at depth 4"
+  tuner.report(0, :arrived)
+  tuner.report(9, :lost)
+  expect summary(tuner) == "unmeasured: 32+16 at depth 4"
+}
+
+test "a plan is confirmed once one ruined group would be within the target" {
+  var tuner = Tuner(readme_limits, 0.001, memory: 200_000)
+  for piece in 0..=160_154 { tuner.report(piece, readme_fate(piece)) }
+  expect summary(tuner) == "provisional: 32+8 at depth 4, (159999, 0, 0)"
+  tuner.report(160_155, :arrived)
+  expect summary(tuner) == "confirmed: 32+8 at depth 4, (160000, 0, 0)"
+}
+
+test "the default memory is too short to confirm it" {
+  var tuner = Tuner(readme_limits, 0.001)
+  for piece in 0..=160_154 { tuner.report(piece, readme_fate(piece)) }
+  tuner.report(160_155, :arrived)
+  expect summary(tuner) == "provisional: 32+8 at depth 4, (9844, 0, 0)"
+}
+
+test "bursts that lose only some pieces get a stronger plan than the fit asks for" {
+  var tuner = Tuner(readme_limits, 0.001, memory: 200_000)
+  for piece in 0..200_000 {
+    tuner.report(piece, lost_if(piece % 1_000 >= 970 and (piece % 1_000 - 970) % 3 == 0))
+  }
+
+  expect tuner.advise() is :adequate(weak) and weak.plan == plan_of(16, 2, 1)
+  expect tuner.replay(plan_of(16, 2, 1)) == counts(193_392, 6_591, 0)
+  :confirmed(strong) = tuner.advise_checked() else panic("{summary(tuner)}")
+  expect strong.plan == plan_of(32, 4, 4) and strong.replay == counts(199_860, 0, 0)
+  expect strong.risk == strong.failure_chance and strong.risk.is_near(0.000029, 0.0000005)
+}
+
+test "an outage that the fit smooths over makes the target unreachable" {
+  var tuner = Tuner(readme_limits, 0.001)
+  for piece in 0..10_000 {
+    tuner.report(piece, lost_if(piece % 100 == 99 or 5_000 <= piece < 5_400))
+  }
+
+  expect tuner.advise() is :adequate(hopeful) and hopeful.plan == plan_of(32, 16, 4)
+  expect tuner.replay(plan_of(32, 16, 4)) == counts(9_349, 463, 0)
+  :unreachable(closest) = tuner.advise_checked() else panic("{summary(tuner)}")
+  expect closest.plan == plan_of(8, 4, 2) and closest.replay == counts(9_571, 407, 0)
+  expect closest.failure_chance.is_near(0.0347, 0.00005) and closest.risk == 407.0 / 9_978.0
+}
+
+test "gaps in the record keep a plan provisional until they're filled" {
+  var tuner = Tuner(readme_limits, 0.001, memory: 200_000)
+  for piece in 0..200_000 {
+    if piece % 10_000 >= 100 { tuner.report(piece, readme_fate(piece)) }
+  }
+
+  expect summary(tuner) == "provisional: 32+8 at depth 4, (195374, 0, 2470)"
+  for piece in 0..200_000 {
+    if piece % 10_000 < 100 { tuner.report(piece, readme_fate(piece)) }
+  }
+
+  expect summary(tuner) == "confirmed: 32+8 at depth 4, (199844, 0, 0)"
+}
+
+test "a plan with no trials is never confirmed, even for the easiest target" {
+  var tuner = Tuner(readme_limits, 1.0)
+  tuner.report_span(0, 6, [])
+  expect summary(tuner) == "provisional: 8+0 at depth 1, (0, 0, 0)"
+}
+
+test "a share of failed trials that equals the target meets it" {
+  limits = Limits { ..readme_limits, block_sizes: [2], repair_counts: [1], depths: [1] }
+  (target, verdict) = each((0.01, "confirmed"), (0.0099, "unreachable"))
+  var tuner = Tuner(limits, target)
+  for piece in 0..1_002 { tuner.report(piece, lost_if(piece % 100 is 50 | 52)) }
+  expect tuner.advise() is :adequate(_)
+  expect summary(tuner) == "{verdict}: 2+1 at depth 1, (990, 10, 0)"
+}
+
+// Replays every plan slowly, and sorts them all.
+fn plain_advice(tuner: Tuner, record: Map<Int, Fate>) -> CheckedAdvice {
+  if tuner.advise() is :unmeasured(cautious) { return :unmeasured(cautious) }
+  (target, fitted) = (tuner.planner.target, tuner.channel() else panic("it's measured"))
+  var all = tuner.planner.ratings(fitted).map(rating => plain_check(rating, record))
+  all.sort_by(it => (it.plan.overhead(), it.plan.delay(1ms), it.risk, it.plan.depth))
+  cheapest = all.first_where(it => it.risk <= target)
+    else return :unreachable(all.sorted_by(it => it.risk)[0])
+
+  replay = cheapest.replay
+  trials = replay.survived + replay.failed + replay.undecided
+  worst = max(trials - replay.survived, cheapest.plan.pieces_per_group())
+  is_confirmed = trials > 0 and F64(worst) / F64(trials) <= target
+  if is_confirmed { :confirmed(cheapest) } else { :provisional(cheapest) }
+}
+
+fn plain_check(rating: Rating, record: Map<Int, Fate>) -> CheckedRating {
+  replay = plain_replay(record, rating.plan)
+  trials = replay.survived + replay.failed + replay.undecided
+  failed = if trials == 0 { 0.0 } else { F64(replay.failed) / F64(trials) }
+  risk = max(rating.failure_chance, failed)
+  CheckedRating { plan: rating.plan, failure_chance: rating.failure_chance, risk, replay }
+}
+
+// Several of these plans have the same overhead and delay, so that ties come up.
+const small_limits = Limits {
+  block_sizes: [1, 2, 4],
+  repair_counts: [0, 1, 2],
+  depths: [1, 2, 4],
+  max_overhead_percent: 100,
+  max_delay: 12ms,
+  piece_interval: 1ms,
+}
+
+type RunLength = Int where 1 <= it <= 8
+
+test "checked advice is the first of all the permitted plans, replayed and sorted" (
+  runs: List<(Fate?, RunLength)>,
+) {
+  var tuner = Tuner(small_limits, each(0.0, 0.1, 0.25, 0.5, 1.0))
+  var record = Map<Int, Fate>()
+  for piece, reported in runs.flat_map(((fate, length)) => List.filled(length, fate)) {
+    fate = reported else continue
+    tuner.report(piece, fate)
+    record[piece] = fate
+  }
+
+  expect tuner.advise_checked() == plain_advice(tuner, record)
+}
