@@ -18,6 +18,10 @@ const scan_step = 0.25
 // Each refinement halves the step.
 const refinements = 18
 
+// A chance below e to this power is lost in rounding when it's added to any fitted loss rate, or to
+// any share that arrives.
+const log_of_unnoticed = -80.0
+
 // Two reports with no other between them. Any pieces between them are unreported.
 data Pair { distance: Int, earlier: Fate, later: Fate }
 
@@ -61,8 +65,19 @@ fn count_pairs(reports: [Report]) -> Map<Pair, Int> {
 fn log_likelihood(channel: Channel, pairs: Map<Pair, Int>) -> F64 {
   // One imagined piece keeps the state of the one before, and another doesn't.
   var total = channel.correlation.ln() + (1.0 - channel.correlation).ln()
+
+  // Across a long enough gap the state is drawn afresh. Skipping those steps changes no digit, and
+  // saves most of the time if the gaps are all different.
+  log_kept = channel.correlation.ln()
+  afresh = [(1.0 - channel.loss_rate).ln(), channel.loss_rate.ln()]
   for pair, count in pairs {
-    total += F64(count) * channel.step(pair.distance).chance(pair.earlier, pair.later).ln()
+    log_chance = if F64(pair.distance) * log_kept < log_of_unnoticed {
+      afresh[Int(pair.later)]
+    } else {
+      channel.step(pair.distance).chance(pair.earlier, pair.later).ln()
+    }
+
+    total += F64(count) * log_chance
   }
 
   total

@@ -92,6 +92,19 @@ fn expect_best_fit(reports: [(u8, Fate)]) {
   }
 }
 
+test "skipping the step across a long gap changes no digit of a score" {
+  loss_rate = each(1e-15, 0.03, 0.5, 1.0 - 1e-15)
+  channel = channel_at(loss_rate, each(-20.25, -3.0, 0.0, 7.5, 20.25))
+  (earlier, later) = (each(Fate.all), each(Fate.all))
+  imagined = log_likelihood(channel, Map())
+  var distance = 1
+  while distance < 1 << 50 {
+    score = log_likelihood(channel, Map.of_pairs([(Pair { distance, earlier, later }, 3)]))
+    expect score == imagined + 3.0 * channel.step(distance).chance(earlier, later).ln()
+    distance += 1 + distance / 10
+  }
+}
+
 // Reports of one fate, each of which comes 2^gap_bits pieces after the report before it.
 data Run { fate: Fate, size: RunSize, gap_bits: GapBits }
 
