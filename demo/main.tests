@@ -1,6 +1,6 @@
 import system { FakeLog, FakeStdout }
 
-test "the demo adapts to each kind of weather" {
+test "the demo adapts to each kind of weather, and compares the two kinds of advice" {
   set_time_limit(120s)
   var stdout = FakeStdout.new()
   code = with Console = edit stdout, Log = FakeLog.new() { main() }
@@ -19,5 +19,11 @@ test "the demo adapts to each kind of weather" {
     "calm: 2 of 3426 blocks failed",
     "  fitted: 0.55% lost, in bursts of 1.6",
     "  advice: 32+2 at depth 8, which fails 0.09% of blocks",
+    "patchy: bursts lose only 40.00% of their pieces",
+    "  advice: 32+3 at depth 4, which fails 0.03% of blocks",
+    "    669 of 28572 blocks really failed, or 2.34%",
+    "  checked advice: 32+9 at depth 4, confirmed, with a risk of 0.05%",
+    "    33 of 24392 blocks really failed, or 0.14%",
+    "  the target is 0.10%, and \"confirmed\" speaks only of the record",
   ]
 }
