@@ -49,8 +49,55 @@ fn settle_two_million_reports() {
   if tuner.tally().lost != 1_000_000 { panic("the last tally is {tuner.tally()}") }
 }
 
+const readme_limits = Limits {
+  block_sizes: [8, 16, 32],
+  repair_counts: [0, 1, 2, 4, 8, 16],
+  depths: [1, 2, 4, 8],
+  max_overhead_percent: 50,
+  max_delay: 300ms,
+  piece_interval: 1ms,
+}
+
+// The outage ruins plans that the fit calls adequate, so most of them have to be replayed.
+fn check_advice_on_300_000_reports() {
+  var tuner = Tuner(readme_limits, 0.001, memory: 300_000)
+  for piece in 0..300_000 {
+    is_lost = piece % 100 == 99 or 5_000 <= piece < 5_400
+    tuner.report(piece, if is_lost { :lost } else { :arrived })
+  }
+
+  start = Clock.monotonic()
+  advice = tuner.advise_checked()
+  longest = Plan { block_size: 65_535, repair_count: 65_535, depth: 1 }
+  (flat, deep) = (tuner.replay(longest), tuner.replay(Plan { ..longest, depth: 65_535 }))
+  time = Clock.monotonic() - start
+  if advice is not :unreachable(_) { panic("the checked advice is {advice}") }
+  if flat.survived != 168_931 or deep.trials() != 0 { panic("the replays are {flat} and {deep}") }
+  if time >= 1s { panic("checked advice and two replays took {time}") }
+}
+
+// Replaying every one of these plans would take minutes.
+fn check_two_million_plans() {
+  var tuner = Tuner(wide, 0.001)
+  for piece in 0..10_000 {
+    tuner.report(piece, if piece % 100 < 97 { :arrived } else { :lost })
+  }
+
+  start = Clock.monotonic()
+  advice = tuner.advise_checked()
+  time = Clock.monotonic() - start
+  :provisional(cheapest) = advice else panic("the checked advice is {advice}")
+  if cheapest.plan != (Plan { block_size: 242, repair_count: 17, depth: 17 }) {
+    panic("the checked plan is {cheapest.plan}")
+  }
+
+  if time >= 10s { panic("checked advice took {time}") }
+}
+
 fn main() {
   choose_among_two_million_plans()
   learn_from_a_million_reports()
   settle_two_million_reports()
+  check_advice_on_300_000_reports()
+  check_two_million_plans()
 }
