@@ -1,8 +1,9 @@
 // Laws about several calls. This file is only here for its proofs, and users can't import it.
 
 import ./redundancy { Channel, Depth, Fate, PieceNumber, Plan, Planner, Tuner, failure_chance }
-import ./src/history { the_same_reports_are_kept }
+import ./src/history { the_record_is_what_is_learned, the_same_reports_are_kept }
 import ./src/planner { advised_plan }
+import ./src/replay { has_failed, has_report, has_survived }
 
 // The calls that can change a Tuner today. An `edit self` method that's missing here still has to
 // keep the claims below the type Tuner, which are what these laws need of each call.
@@ -220,5 +221,25 @@ pub proof fn advice_is_never_wrong_about_the_target(tuner: Tuner, plan: Plan) {
     } else {
       advice is :unreachable(_) or advised_plan(advice) != plan
     }
+  }
+}
+
+// `lost` is what really happened: any pieces at all, so long as the record doesn't contradict it.
+pub proof fn a_decided_trial_is_never_wrong(tuner: Tuner, plan: Plan, start: Int, lost: [Int]) {
+  require every piece: PieceNumber {
+    if tuner.recorded().learns_from(piece) {
+      lost.has(piece) == (tuner.fate_of(piece) == Fate.lost)
+    }
+  }
+
+  spec record = tuner.recorded().as_record()
+  spec block = range_list(0, plan.block_size + plan.repair_count)
+  spec losses = block.count(index => lost.has(start + index * plan.depth))
+
+  claim if has_failed(record, plan, start) { losses > plan.repair_count }
+  claim if has_survived(record, plan, start) { losses <= plan.repair_count }
+
+  prove every report in record { lost.has(report.piece) == (report.fate is :lost) } by {
+    the_record_is_what_is_learned(tuner.recorded(), report.piece, report.fate)
   }
 }

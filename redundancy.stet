@@ -11,7 +11,7 @@ import ./src/history { History }
 import ./src/planner { advised_plan, is_right }
 import ./src/plans { is_permitted }
 import ./src/ratings
-import ./src/replay
+import ./src/replay { is_replay_of }
 
 must only panic explicitly
 
@@ -176,7 +176,11 @@ pub fn Tuner.channel(self) -> Channel? {
 
 // Counts how this plan's blocks would have fared on the record, which is the reports that the tuner
 // learns from. The plan needn't be within the limits, and the channel needn't be measured.
-pub fn Tuner.replay(self, plan: Plan) -> Replay { replay.replay(@history.reports(), plan) }
+pub fn Tuner.replay(self, plan: Plan) -> Replay {
+  claim is_replay_of(result, @history.as_record(), plan)
+
+  replay.replay(@history.reports(), plan)
+}
 
 // Fits the channel, rates every permitted plan on it, and says which to use. The channel is
 // unmeasured unless some two of the reports that it's fitted to are at most 8 pieces apart.

@@ -5,7 +5,7 @@ import ./history { Report }
 import ./planner { Planner, is_cheaper, is_safer }
 import ./plans { Plan }
 import ./ratings { Rating }
-import ./replay { Replay, replay }
+import ./replay { Replay, is_in_order, replay }
 
 pub data CheckedRating {
   plan: Plan,
@@ -28,6 +28,8 @@ pub type CheckedAdvice =
 
 // Pass none if the channel is unmeasured.
 pub fn advise_checked(planner: Planner, channel: Channel?, record: [Report]) -> CheckedAdvice {
+  proved require is_in_order(record)
+
   known = channel else return :unmeasured(planner.cautious_plan())
   best = choose(planner.ratings(known), record, planner.target)
   if best.risk > planner.target { return :unreachable(best) }
@@ -35,7 +37,7 @@ pub fn advise_checked(planner: Planner, channel: Channel?, record: [Report]) -> 
 }
 
 fn choose(ratings: [Rating], record: [Report], target: Chance) -> CheckedRating {
-  require ratings.size > 0
+  proved require ratings.size > 0 and is_in_order(record)
 
   var best = check(ratings[0], record)
   for rating in ratings {
@@ -49,6 +51,8 @@ fn choose(ratings: [Rating], record: [Report], target: Chance) -> CheckedRating 
 }
 
 fn check(rating: Rating, record: [Report]) -> CheckedRating {
+  proved require is_in_order(record)
+
   counts = replay(record, rating.plan)
   var risk = rating.failure_chance
   if counts.trials() > 0 {

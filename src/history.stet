@@ -258,7 +258,7 @@ pub fn History.reports(self) -> List<Report> {
   }
 
   claim every at in 1..result.size { result[at - 1].piece < result[at].piece }
-  claim result.size == @fates.size
+  claim result.size == @fates.size and result == @as_record()
 
   spec entries = @fates.entries()
   prove every at in 1..entries.size { sorted.lt(entries[at - 1].key, entries[at].key) }
@@ -305,6 +305,11 @@ pub fn History.has_close_reports(self) -> Bool {
 }
 
 // The claims are written in terms of these definitions.
+
+// The record: the reports that the tally, the fit and a replay go by.
+pub spec fn History.as_record(self) -> [Report] {
+  @fates.entries().map(entry => Report { piece: entry.key, fate: entry.value })
+}
 
 pub spec fn History.count_of(self, fate: Fate) -> Int {
   @fates.entries().count(entry => entry.value == fate)
@@ -509,4 +514,10 @@ proof fn is_kept_by_both(a: History, b: History, piece: PieceNumber) {
 
     pigeonhole(in_b, key => key, in_a)
   }
+}
+
+// The record has no waiting or forgotten report, and misses no other.
+pub proof fn the_record_is_what_is_learned(history: History, piece: PieceNumber, fate: Fate) {
+  claim history.as_record().any(report => report.piece == piece and report.fate == fate)
+    == (history.is_settled(piece) and history.fate_of(piece) == fate)
 }
