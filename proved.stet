@@ -1,6 +1,9 @@
 // Laws about several calls. This file is only here for its proofs, and users can't import it.
 
-import ./redundancy { Channel, Depth, Fate, PieceNumber, Plan, Planner, Tuner, failure_chance }
+import ./redundancy {
+  Channel, Depth, Fate, PieceNumber, Plan, Planner, Rating, Replay, Tuner, failure_chance,
+}
+import ./src/checking { checked_plan, how_a_plan_bears_on_the_advice }
 import ./src/history { the_record_is_what_is_learned, the_same_reports_are_kept }
 import ./src/planner { advised_plan }
 import ./src/replay { has_failed, has_report, has_survived }
@@ -242,4 +245,52 @@ pub proof fn a_decided_trial_is_never_wrong(tuner: Tuner, plan: Plan, start: Int
   prove every report in record { lost.has(report.piece) == (report.fate is :lost) } by {
     the_record_is_what_is_learned(tuner.recorded(), report.piece, report.fate)
   }
+}
+
+// These are the harms that checked advice must never do, again in terms of a user's calls.
+pub proof fn checked_advice_is_never_wrong_about_the_target(tuner: Tuner, plan: Plan) {
+  require tuner.planner.limits.permits(plan) and tuner.is_measured()
+
+  spec target = tuner.planner.target
+
+  claim if tuner.channel() returns some(fitted)
+      and tuner.advise_checked() returns advice
+      and failure_chance(fitted, plan) returns chance
+      and tuner.replay(plan) returns counts {
+    if chance <= target and (counts.trials() == 0 or share_of(counts.failed, counts) <= target) {
+      advice is :confirmed(_) | :provisional(_) and has_no_more_overhead(checked_plan(advice), plan)
+    } else {
+      advice is :unreachable(_) or checked_plan(advice) != plan
+    }
+  }
+
+  if tuner.channel() returns some(fitted)
+      and tuner.advise_checked() returns advice
+      and failure_chance(fitted, plan) returns chance {
+    (ratings, record) = (tuner.planner.ratings(fitted), tuner.recorded().as_record())
+    rating = Rating { plan, failure_chance: chance }
+    how_a_plan_bears_on_the_advice(advice, ratings, record, target, rating)
+  }
+}
+
+pub proof fn a_plan_is_confirmed_just_if_its_replay_bears_it_out(tuner: Tuner) {
+  spec target = tuner.planner.target
+
+  claim if tuner.advise_checked() returns advice
+      and advice is :confirmed(chosen) | :provisional(chosen)
+      and tuner.replay(chosen.plan) returns counts {
+    chosen.replay == counts
+      and (advice is :confirmed(_))
+        == (counts.trials() > 0
+          and share_of(counts.failed + counts.undecided, counts) <= target
+          and share_of(chosen.plan.pieces_per_group(), counts) <= target)
+  }
+}
+
+spec fn share_of(count: Int, counts: Replay) -> F64 {
+  F64(count) / F64(counts.survived + counts.failed + counts.undecided)
+}
+
+spec fn has_no_more_overhead(a: Plan, b: Plan) -> Bool {
+  a.repair_count * b.block_size <= b.repair_count * a.block_size
 }

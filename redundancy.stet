@@ -5,7 +5,7 @@ pub module
 
 import ./src/blocks { Blocks }
 import ./src/channel
-import ./src/checking
+import ./src/checking { checked_plan, is_right_by_risk }
 import ./src/fitting { fit, has_loss_rate_of }
 import ./src/history { History }
 import ./src/planner { advised_plan, is_right }
@@ -197,6 +197,13 @@ pub fn Tuner.advise(self) -> Advice {
 // Advises as `advise` does, but holds each plan to its replay as well as to the fitted channel, and
 // says whether the record bears the chosen one out. The channel may still do worse than the record.
 pub fn Tuner.advise_checked(self) -> CheckedAdvice {
+  claim is_permitted(checked_plan(result), @planner.limits)
+  claim (result is :unmeasured(_)) == not @is_measured()
+  claim if result is :unmeasured(cautious) { @advise() == :unmeasured(cautious) }
+  claim if @channel() is some(fitted) and @is_measured() {
+    is_right_by_risk(result, @planner.ratings(fitted), @history.as_record(), @planner.target)
+  }
+
   checking.advise_checked(@planner, @measured_channel(), @history.reports())
 }
 

@@ -2,10 +2,12 @@
 
 import ./channel { Chance, Channel }
 import ./history { Report }
-import ./planner { Planner, is_cheaper, is_safer }
-import ./plans { Plan }
+import ./planner { Planner, costs_no_more, is_cheaper, is_right, is_safer }
+import ./plans { Plan, is_permitted }
 import ./ratings { Rating }
-import ./replay { Replay, is_in_order, replay }
+import ./replay {
+  Replay, count_failed, count_survived, count_trials, is_in_order, is_replay_of, replay,
+}
 
 pub data CheckedRating {
   plan: Plan,
@@ -30,6 +32,13 @@ pub type CheckedAdvice =
 pub fn advise_checked(planner: Planner, channel: Channel?, record: [Report]) -> CheckedAdvice {
   proved require is_in_order(record)
 
+  claim is_permitted(checked_plan(result), planner.limits)
+  claim if channel is some(known) {
+    is_right_by_risk(result, planner.ratings(known), record, planner.target)
+  } else {
+    result is :unmeasured(cautious) and cautious == planner.cautious_plan()
+  }
+
   known = channel else return :unmeasured(planner.cautious_plan())
   best = choose(planner.ratings(known), record, planner.target)
   if best.risk > planner.target { return :unreachable(best) }
@@ -39,8 +48,16 @@ pub fn advise_checked(planner: Planner, channel: Channel?, record: [Report]) -> 
 fn choose(ratings: [Rating], record: [Report], target: Chance) -> CheckedRating {
   proved require ratings.size > 0 and is_in_order(record)
 
+  claim is_checked(result, ratings, record)
+  claim every other in ratings { is_no_worse(by_risk(result), at_risk(other, record), target) }
+
   var best = check(ratings[0], record)
-  for rating in ratings {
+  for at, rating in ratings {
+    invariant is_checked(best, ratings, record)
+    invariant every other in ratings[..at] {
+      is_no_worse(by_risk(best), at_risk(other, record), target)
+    }
+
     // A replay can only add to a plan's risk, so one that loses without it needn't be replayed.
     if not is_better(rating, by_risk(best), target) { continue }
     checked = check(rating, record)
@@ -53,11 +70,12 @@ fn choose(ratings: [Rating], record: [Report], target: Chance) -> CheckedRating 
 fn check(rating: Rating, record: [Report]) -> CheckedRating {
   proved require is_in_order(record)
 
+  claim result.plan == rating.plan and result.failure_chance == rating.failure_chance
+  claim result.risk == risk_of(rating, record) and is_replay_of(result.replay, record, rating.plan)
+
   counts = replay(record, rating.plan)
   var risk = rating.failure_chance
-  if counts.trials() > 0 {
-    risk = max(risk, Chance.of(share(counts.failed, counts)) else panic("a share is from 0 to 1"))
-  }
+  if counts.trials() > 0 { risk = max(risk, share(counts.failed, counts)) }
 
   CheckedRating { plan: rating.plan, failure_chance: rating.failure_chance, risk, replay: counts }
 }
@@ -83,3 +101,102 @@ fn is_borne_out(checked: CheckedRating, target: Chance) -> Bool {
 }
 
 fn share(count: Int, counts: Replay) -> F64 { F64(count) / F64(counts.trials()) }
+
+// The claims are written in terms of these definitions.
+
+pub spec fn checked_plan(advice: CheckedAdvice) -> Plan {
+  match advice {
+    :confirmed(checked) | :provisional(checked) | :unreachable(checked) => checked.plan
+    :unmeasured(plan) => plan
+  }
+}
+
+// Whether this is what plain advice would say if each plan's risk were its failure chance.
+pub spec fn is_right_by_risk(
+  advice: CheckedAdvice,
+  ratings: [Rating],
+  record: [Report],
+  target: F64,
+) -> Bool {
+  risks = ratings.map(rating => at_risk(rating, record))
+  match advice {
+    :confirmed(cheapest) | :provisional(cheapest) => is_checked(cheapest, ratings, record)
+      and is_right(
+        :adequate(Rating { plan: cheapest.plan, failure_chance: cheapest.risk }),
+        risks,
+        target,
+      )
+      and (advice is :confirmed(_)) == bears_out(record, cheapest.plan, target)
+    :unreachable(closest) => is_checked(closest, ratings, record)
+      and is_right(
+        :unreachable(Rating { plan: closest.plan, failure_chance: closest.risk }),
+        risks,
+        target,
+      )
+    :unmeasured(_) => false
+  }
+}
+
+// Whether this is one of the rated plans, with its true counts and risk.
+spec fn is_checked(checked: CheckedRating, ratings: [Rating], record: [Report]) -> Bool {
+  is_replay_of(checked.replay, record, checked.plan) and any rating in ratings {
+    rating.plan == checked.plan
+      and rating.failure_chance == checked.failure_chance
+      and risk_of(rating, record) == checked.risk
+  }
+}
+
+spec fn risk_of(rating: Rating, record: [Report]) -> Chance {
+  (failed, trials) = (count_failed(record, rating.plan), count_trials(record, rating.plan))
+  if trials == 0 { return rating.failure_chance }
+
+  // A proof's lists can be too long for a float to count. No real record comes to the `else`.
+  Chance.of(max(rating.failure_chance, F64(failed) / F64(trials))) else 1.0
+}
+
+spec fn at_risk(rating: Rating, record: [Report]) -> Rating {
+  Rating { plan: rating.plan, failure_chance: risk_of(rating, record) }
+}
+
+pub spec fn bears_out(record: [Report], plan: Plan, target: F64) -> Bool {
+  trials = count_trials(record, plan)
+  trials > 0
+    and F64(trials - count_survived(record, plan)) / F64(trials) <= target
+    and F64(plan.depth * (plan.block_size + plan.repair_count)) / F64(trials) <= target
+}
+
+spec fn is_no_worse(a: Rating, b: Rating, target: F64) -> Bool {
+  if a.failure_chance <= target { return b.failure_chance > target or costs_no_more(a, b) }
+  a.failure_chance < b.failure_chance
+    or (a.failure_chance == b.failure_chance and costs_no_more(a, b))
+}
+
+pub proof fn how_a_plan_bears_on_the_advice(
+  advice: CheckedAdvice,
+  ratings: [Rating],
+  record: [Report],
+  target: Chance,
+  rating: Rating,
+) {
+  require is_right_by_risk(advice, ratings, record, target) and record.size <= 1 << 56
+  require ratings.has(rating) and every other in ratings {
+    if other.plan == rating.plan { other.failure_chance == rating.failure_chance }
+  }
+
+  spec (plan, chosen) = (rating.plan, checked_plan(advice))
+  spec (failed, trials) = (count_failed(record, plan), count_trials(record, plan))
+
+  claim if rating.failure_chance <= target
+      and (trials == 0 or F64(failed) / F64(trials) <= target) {
+    advice is :confirmed(_) | :provisional(_)
+      and chosen.repair_count * plan.block_size <= plan.repair_count * chosen.block_size
+  } else {
+    advice is :unreachable(_) or chosen != plan
+  }
+
+  prove 0 <= failed <= trials <= record.size
+  prove if trials > 0 { 0.0 <= F64(failed) / F64(trials) <= 1.0 }
+  prove every at, other in ratings {
+    ratings.map(it => at_risk(it, record))[at] == at_risk(other, record)
+  }
+}

@@ -147,7 +147,7 @@ spec fn is_safest(chosen: Rating, ratings: [Rating]) -> Bool {
 }
 
 // The order of cost that NOTES.md gives. A delay is in proportion to the pieces in a group.
-spec fn costs_no_more(a: Rating, b: Rating) -> Bool {
+internal spec fn costs_no_more(a: Rating, b: Rating) -> Bool {
   extra_overhead = a.plan.repair_count * b.plan.block_size - b.plan.repair_count * a.plan.block_size
   extra_pieces = a.plan.depth * (a.plan.block_size + a.plan.repair_count)
     - b.plan.depth * (b.plan.block_size + b.plan.repair_count)

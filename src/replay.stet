@@ -93,6 +93,18 @@ pub spec fn is_replay_of(counts: Replay, record: [Report], plan: Plan) -> Bool {
   counts_trials_at(counts, record, record, plan)
 }
 
+pub spec fn count_trials(record: [Report], plan: Plan) -> Int {
+  record.count(start => is_trial(record, plan, start.piece))
+}
+
+pub spec fn count_survived(record: [Report], plan: Plan) -> Int {
+  record.count(start => has_survived(record, plan, start.piece))
+}
+
+pub spec fn count_failed(record: [Report], plan: Plan) -> Int {
+  record.count(start => has_failed(record, plan, start.piece))
+}
+
 spec fn counts_trials_at(counts: Replay, starts: [Report], record: [Report], plan: Plan) -> Bool {
   counts.survived == starts.count(start => has_survived(record, plan, start.piece))
     and counts.failed == starts.count(start => has_failed(record, plan, start.piece))
