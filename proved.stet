@@ -4,7 +4,7 @@ import ./redundancy {
   Channel, Depth, Fate, PieceNumber, Plan, Planner, Rating, Replay, Tuner, failure_chance,
 }
 import ./src/checking { checked_plan, how_a_plan_bears_on_the_advice }
-import ./src/history { the_record_is_what_is_learned, the_same_reports_are_kept }
+import ./src/history { the_same_reports_are_kept }
 import ./src/planner { advised_plan }
 import ./src/replay { has_failed, has_report, has_survived }
 
@@ -242,9 +242,7 @@ pub proof fn a_decided_trial_is_never_wrong(tuner: Tuner, plan: Plan, start: Int
   claim if has_failed(record, plan, start) { losses > plan.repair_count }
   claim if has_survived(record, plan, start) { losses <= plan.repair_count }
 
-  prove every report in record { lost.has(report.piece) == (report.fate is :lost) } by {
-    the_record_is_what_is_learned(tuner.recorded(), report.piece, report.fate)
-  }
+  prove every report in record { lost.has(report.piece) == (report.fate is :lost) }
 }
 
 // These are the harms that checked advice must never do, again in terms of a user's calls.

@@ -162,8 +162,10 @@ proof fn a_lane_holds_a_trial(record: [Report], plan: Plan, at: Int, end: Int, f
   last = start + (size - 1) * plan.depth
   a_stretch_of_a_lane(record, start, plan.depth, size - 1, fate)
   prove record == record[..at] + record[at..end] + record[end..]
+
+  // None of the trial's pieces comes before the window, or after it.
   prove count_between(record[..at], start, last, plan.depth, fate) == 0
-  prove count_between(record[end..], start, last, plan.depth, fate) == 0
+    and count_between(record[end..], start, last, plan.depth, fate) == 0
   prove count_between(record[at..end], start, last, plan.depth, fate)
     == count_in_lane(record[at..end], plan.depth, start % plan.depth, fate)
 }
@@ -184,33 +186,15 @@ proof fn a_stretch_of_a_lane(record: [Report], start: Int, depth: Depth, steps: 
     == range_list(0, steps + 1).count(index => has_report(record, start + index * depth, fate))
 
   last = start + steps * depth
-  a_piece_is_reported_once(record, last, fate)
   if steps > 0 {
     a_stretch_of_a_lane(record, start, depth, steps - 1, fate)
     prove every report in record {
       is_between(report.piece, start, last, depth)
         == (is_between(report.piece, start, last - depth, depth) or report.piece == last)
-    } by {
-      a_lane_has_nothing_between(report.piece, start, depth, steps)
     }
 
     prove count_between(record, start, last, depth, fate)
       == count_between(record, start, last - depth, depth, fate)
         + record.count(report => report.piece == last and report.fate == fate)
   }
-}
-
-proof fn a_lane_has_nothing_between(piece: Int, start: Int, depth: Depth, steps: Int) {
-  require piece >= 0 and start >= 0 and steps > 0
-
-  spec last = start + steps * depth
-
-  claim if last - depth < piece <= last { (piece % depth == start % depth) == (piece == last) }
-}
-
-proof fn a_piece_is_reported_once(record: [Report], piece: Int, fate: Fate) {
-  require is_in_order(record)
-
-  claim record.count(report => report.piece == piece and report.fate == fate)
-    == Int(has_report(record, piece, fate))
 }
