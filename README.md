@@ -1,6 +1,6 @@
 # redundancy
 
-A Stet package for senders that can't wait for a retry, and so add repair pieces to each block. You tell it which numbered pieces got through. It fits a two-state model of good spells and loss bursts, calculates the failure chance of every permitted block size, repair count and interleaving depth, and returns the cheapest plan that meets your target. The encoding is up to you, and the package does no input or output.
+A Stet package for senders that can't wait for a retry, and so add repair pieces to each block. You tell it which numbered pieces got through. It fits a two-state model of good spells and loss bursts, calculates the failure chance of every permitted block size, repair count and interleaving depth, and returns the cheapest plan that meets your target. It can also replay plans on your reports, and say when those confirm its advice. The encoding is up to you, and the package does no input or output.
 
 Add it to your project with `stet add PATH_TO_THIS_FOLDER tuning/redundancy`.
 
@@ -17,11 +17,11 @@ fn main() {
     piece_interval: 1ms,
   }
 
-  // At most one block in a thousand may fail.
-  var tuner = Tuner(limits, 0.001)
+  // At most one block in a thousand may fail. Confirming that takes a long memory.
+  var tuner = Tuner(limits, 0.001, memory: 300_000)
 
-  // 6,000 pieces have been sent, and those below 5,000 have arrived or timed out.
-  (sent, settled) = (6_000, 5_000)
+  // 201,000 pieces have been sent, and those below 200,000 have arrived or timed out.
+  (sent, settled) = (201_000, 200_000)
   tuner.set_marks(sent, settled)
 
   // Pass on each arrival as you hear of it, and each loss as it times out. Here the last 3 pieces
@@ -34,11 +34,15 @@ fn main() {
     }
   }
 
-  plan = match tuner.advise() {
-    :adequate(cheapest) => cheapest.plan
+  plan = match tuner.advise_checked() {
+    :confirmed(cheapest) => cheapest.plan
+    :provisional(cheapest) => {
+      Log.line("the reports don't bear this plan out yet")
+      cheapest.plan
+    }
     :unmeasured(cautious) => cautious
     :unreachable(closest) => {
-      Log.line("can't meet the target: at best {closest.failure_chance} of blocks fail")
+      Log.line("can't meet the target: at best {closest.risk} of blocks fail")
       closest.plan
     }
   }
@@ -56,7 +60,7 @@ fn main() {
 }
 ```
 
-demo/main.stet is a whole sender on a simulated link whose losses change. Build it with `stet build demo/main.stet -o tmp/demo`, and run `tmp/demo`.
+demo/main.stet is a whole sender on a simulated link whose losses change. It then tries both kinds of advice on a link whose bursts lose only some pieces. Build it with `stet build demo/main.stet -o tmp/demo`, and run `tmp/demo`.
 
 ## The calls
 
@@ -66,7 +70,9 @@ demo/main.stet is a whole sender on a simulated link whose losses change. Build 
 | `set_marks(sent, settled)` | Says that all you've sent is below `sent`, and that you expect no more news of the pieces below `settled`. Neither mark goes back. It fails if `settled` is above `sent`, or if the tuner has reports and has never had marks. |
 | `report(piece, fate)` | Reports one piece as `:arrived` or `:lost`, in any order and any number of times. |
 | `report_span(first, last, arrived)` | Reports that of these pieces, the listed ones arrived and the rest were lost. |
-| `advise()` | Returns the cheapest adequate plan, or the closest if the target is unreachable, or a cautious one if the channel is unmeasured. |
+| `advise()` | Goes by the fit alone. Returns the cheapest adequate plan, or the closest if the target is unreachable, or a cautious one if the channel is unmeasured. |
+| `advise_checked()` | Goes by the fit and by replay, and says whether the plan is confirmed. See below. |
+| `replay(plan)` | Counts the trials of any plan, even one outside the limits, that `survived`, `failed` or are `undecided`. |
 | `start_group(plan)` | Starts `plan.depth` interleaved blocks. It fails if the plan is outside the limits. |
 | `plan_of(block)`, `finish_block(block)` | Looks up a block's plan, and forgets it. Finish each block, or its entry stays in memory. |
 | `channel()`, `tally()`, `fate_of(piece)` | Shows the fitted model, and the reports behind it. |
@@ -81,11 +87,31 @@ demo/main.stet is a whole sender on a simulated link whose losses change. Build 
 - **Without marks,** every report is believed and counts at once. Losses that are reported late then make the channel look cleaner than it is, and one corrupt span from far ahead pushes out every real report.
 - **Report losses too.** A piece with no report is unknown, even below the settled mark, so a channel looks perfectly clean if only its arrivals are reported.
 - **Report runs of neighboring pieces.** The advice is `:unmeasured` unless some two of the reports that the tuner learns from are at most 8 pieces apart. That rule has a limit: a few close reports, even one pair, are enough to pass it. If the rest are further apart than a burst is long, they can't show it, and a plan that's called adequate may still be far too weak.
-- **A failure chance is only as good as the fit,** and has no safety margin. A fit that has seen few bursts is rough, so for a channel that seldom loses anything, raise `memory` or tighten the target. On a channel whose bursts lose only some of their pieces, blocks can fail a hundred times as often as their rating says.
+- **A failure chance is only as good as the fit,** and has no safety margin. A fit that has seen few bursts is rough, so for a channel that seldom loses anything, raise `memory` or tighten the target. On a channel whose bursts lose only some of their pieces, blocks can fail a hundred times as often as their rating says. Checked advice catches that, if the reports show it.
 
-With the default memory and a few hundred plans, a report takes under 0.1 µs and `advise` about 0.2 ms, or 50 ms if the gaps between reports are all different. With two million plans, `advise` takes about 0.1 s, and the longest block (65,535 + 65,535) takes about 7 s to rate. Only the plans that fit the limits cost time, so the lists can be long. `sending_order` takes 16 bytes for each piece in the group.
+With the default memory and a few hundred plans, a report takes under 0.1 µs and `advise` about 0.2 ms, or 20 ms if the gaps between reports are all different. With two million plans, `advise` takes about 0.1 s, and the longest block (65,535 + 65,535) takes about 7 s to rate. Only the plans that fit the limits cost time, so the lists can be long. `sending_order` takes 16 bytes for each piece in the group.
 
 **Waiting reports cost memory** on top of `memory`, with no limit but the gap between your marks, so they pile up if the settled mark stops. Each takes about 30 bytes, and up to about twice that. In a span, each arrival costs that much, and so does each unbroken run of losses, however long. A report that waits takes about 0.3 µs in all, or 2 µs if ten million are waiting and they come in no order.
+
+## Replay and checked advice
+The **record** is the reports that the tuner learns from, so it has none that are waiting or forgotten. A **trial** is one block laid on it: data + repair pieces, `depth` apart. One starts at each piece of the record, unless it would end above the highest. A trial *survived* if at least as many of its pieces are known to have arrived as the plan has data pieces, and *failed* if more are known to be lost than it has repair pieces. Otherwise it's *undecided*.
+
+A plan's **risk** is the greater of its fitted failure chance and the share of its trials that failed, or the chance alone if it has no trials. `advise_checked` chooses as `advise` does, but by risk. Neither it nor `replay` changes the tuner.
+
+| Checked advice | What it gives |
+|-|-|
+| `:confirmed` | The cheapest plan whose risk meets the target, and the record bears it out. It has some trials, and two shares of them are at most the target: the failed and undecided trials together, and the number of pieces in one group. |
+| `:provisional` | That same plan, if the record doesn't bear it out. A dearer plan is never preferred for being confirmed. |
+| `:unreachable` | The plan with the least risk, if no permitted plan's risk meets the target. |
+| `:unmeasured` | The same cautious plan as `advise`. |
+
+The first three have the `plan`, its `failure_chance`, its `risk` and its `replay`.
+
+- **"Confirmed" speaks only of the record, and the channel may do worse.** It may change, or have bursts too rare for the record to hold. Trials overlap too, so they're less evidence than their number suggests. In the demo, with a target of 0.1%, the adequate plan goes on to fail 2.34% of its blocks, and the confirmed one 0.14%.
+- **A provisional plan may not have been tried at all.** One that's longer than the record has no trials, and on a sparse record nearly all are undecided. Its risk then rests on the fit.
+- **The default memory is seldom enough to confirm a plan.** A record with no gaps needs (pieces in a group) / target + (data + repair − 1) × depth reports. At a target of 0.001, that's 160,156 for 32+8 at depth 4, and 300,000 is enough for any plan in the example. The default of 10,000 can't confirm a group of 10 pieces or more. Gaps that leave trials undecided can keep a plan provisional at any length. A longer memory also follows a change more slowly.
+- **Memory:** a kept report takes about 11 bytes if they come in order, so 300,000 take about 3 MB. While either call runs, it takes 16 more for each report, and 16 for each level of the plan's depth.
+- **Time:** a replay takes 10 to 25 ns for each report in the record, or about 4 ms for 300,000, whatever the gaps or the block's length. Checked advice costs an `advise`, and a replay of each plan that could still win. With the example's limits that's 1 to 2 ms for 10,000 reports, and 30 to 170 ms for 300,000, so don't ask before every group. If the gaps between 300,000 reports are all different, the fit takes it to about 0.6 s. With two million plans and 10,000 reports it takes 0.1 to 0.3 s on most records, and took 7 s on one with an outage. At worst, every plan is replayed.
 
 ## What's proved
 **Plans**
@@ -94,6 +120,13 @@ With the default memory and a few hundred plans, a report takes under 0.1 µs an
 - A block of one piece with no repair gets the same rating at every depth.
 - Going by those ratings, an adequate plan meets the target, and no plan that meets it is cheaper. On a measured channel, the target is called unreachable exactly when no plan meets it, and then the closest plan is given. Ties are broken as NOTES.md says.
 - A Tuner's advice is unmeasured exactly when no two of the reports that it learns from are at most 8 pieces apart.
+
+**Replay and checked advice**
+- The record has just the settled reports that are kept, and a replay's three counts are those that looking up each piece of each trial would give.
+- However the pieces missing from the record turn out, a trial counted as failed did fail, and one counted as survived did survive.
+- A confirmed or provisional plan meets the target on the fitted channel and in replay, and no permitted plan that does so is cheaper. On a measured channel, checked advice is unreachable exactly when none does, and then gives the plan with the least risk. Ties go by risk, and the chance, risk and counts that come with a plan are its own.
+- That plan is called confirmed exactly when the record bears it out. Shares are floats, as chances are.
+- Checked advice is unmeasured exactly when `advise` is, and gives the same plan.
 
 **Blocks**
 - A block keeps the plan it started with until it's finished, whatever else is called, and never has one again. `finish_block` forgets just that block, and says truly whether it was under way.
@@ -110,12 +143,12 @@ With the default memory and a few hundred plans, a report takes under 0.1 µs an
 - Marks are refused exactly when the table above says, and then nothing changes. Otherwise each moves up to the number given, and never back. No other call moves them.
 - A report or span that reaches a piece at or above the sent mark changes nothing.
 - Moving a mark gives no piece a fate and changes none, except that a piece may become too old.
-- Two tuners with the same `memory` learn from the same reports, and give the same tally, if their accepted reports of settled pieces say the same. The order doesn't matter, nor which came in spans, nor when the marks moved, nor whether one tuner has no marks. That their fits and advice are then equal is only tested.
+- Two tuners with the same `memory` learn from the same reports, and give the same tally, if their accepted reports of settled pieces say the same. The order doesn't matter, nor which came in spans, nor when the marks moved, nor whether one tuner has no marks. That their fits and advice, checked or not, are then equal is only tested.
 
 No index or integer arithmetic can fail.
 
 ### Where the proofs stop
-- The claims are about calls that return. The two about advice, on `Planner.advise` and `Tuner.advise`, also assume that `Planner.ratings` and `Tuner.channel` return. Advising makes those calls itself, and they could only end early by running out of memory, or by one of the two panics about chances below.
+- The claims are about calls that return. Five about advice also assume that `Planner.ratings`, `Planner.cautious_plan`, `Tuner.channel` and, on an unmeasured channel, `Tuner.advise` return. Advising does the work of those calls itself, and they could only end early by running out of memory, or by one of the two panics about chances below.
 - The recurrence shares `Channel.step` with the code. That gives the chances for two pieces some distance apart, and is only tested.
 - "Whatever else is called" is proved for any sequence of today's calls, which `Call` in proved.stet lists. A public `edit self` method that's added to Tuner has to prove the claims below that type, so it can't change a block's plan or what's recorded in `self`. Other code in redundancy.stet would be outside both: a plain function that edited a Tuner's fields, or a method that edited a second Tuner or returned a changed one. There's none. Nor do they cover replacing a Tuner with another, such as an earlier copy.
 
@@ -131,4 +164,6 @@ No index or integer arithmetic can fail.
 - That the fit finds a simulated channel with all, half or a third of its pieces reported, and measures bursts of up to 300 million pieces.
 - Which plan a Tuner offers while the channel is unmeasured, and which reason is given for a refused span or refused marks.
 - That a tuner with marks has the fit and the advice of one without, which was given just the settled reports in another order.
+- That the fit's shortcut across long gaps changes no digit.
+- That replay and checked advice are quick, with 300,000 reports, the longest blocks or two million plans.
 - That a vast span is quick and small, whether or not it waits.
