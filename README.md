@@ -109,7 +109,7 @@ The first three have the `plan`, its `failure_chance`, its `risk` and its `repla
 
 - **"Confirmed" speaks only of the record, and the channel may do worse.** It may change, or have bursts too rare for the record to hold. Trials overlap too, so they're less evidence than their number suggests. In the demo, with a target of 0.1%, the adequate plan goes on to fail 2.34% of its blocks, and the confirmed one 0.14%.
 - **A provisional plan may not have been tried at all.** One that's longer than the record has no trials, and on a sparse record nearly all are undecided. Its risk then rests on the fit.
-- **The default memory is seldom enough to confirm a plan.** A record with no gaps needs (pieces in a group) / target + (data + repair − 1) × depth reports. At a target of 0.001, that's 160,156 for 32+8 at depth 4, and 300,000 is enough for any plan in the example. The default of 10,000 can't confirm a group of 10 pieces or more. Gaps that leave trials undecided can keep a plan provisional at any length. A longer memory also follows a change more slowly.
+- **The default memory is seldom enough to confirm a plan.** A record with no gaps needs (pieces in a group) / target + (data + repair − 1) × depth reports. At a target of 0.001, that's 160,156 for 32+8 at depth 4, and 300,000 is enough for any plan in the example. The default of 10,000 can't confirm a group of more than 10 pieces at that target. Gaps that leave trials undecided can keep a plan provisional at any length. A longer memory also follows a change more slowly.
 - **Memory:** a kept report takes about 11 bytes if they come in order, so 300,000 take about 3 MB. While either call runs, it takes 16 more for each report, and 16 for each level of the plan's depth.
 - **Time:** a replay takes 10 to 25 ns for each report in the record, or about 4 ms for 300,000, whatever the gaps or the block's length. Checked advice costs an `advise`, and a replay of each plan that could still win. With the example's limits that's 1 to 2 ms for 10,000 reports, and 30 to 170 ms for 300,000, so don't ask before every group. If the gaps between 300,000 reports are all different, the fit takes it to about 0.6 s. With two million plans and 10,000 reports it takes 0.1 to 0.3 s on most records, and took 7 s on one with an outage. At worst, every plan is replayed.
 
