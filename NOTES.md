@@ -1,22 +1,24 @@
 # Notes
 
 ## Open questions
-None.
+- **May a raised memory go on refusing reports from among the forgotten ones?** The ticket has settled reports fill the new room "in any order", but a repeat of a forgotten report would then count again, against rule 5. So a piece stays too old if it's at or below the highest one that was forgotten or answered `:too_old`. That also refuses the first report of a piece in a gap down there. To tell it from a repeat, every tuner would have to list its forgotten pieces for good, and so grow without limit on a record with gaps.
 
 ## Rules that must always hold
 1. No plan exceeds my overhead or delay limit, or has a block size, repair count or depth that I didn't permit.
 2. A plan that's called adequate meets my target on the fitted channel, and no permitted plan that meets it is cheaper.
 3. Once the channel is measured, `advise` tells me that my target is unreachable exactly when no permitted plan meets it on the fitted channel.
 4. A block keeps the plan it started with.
-5. Repeating a report that was accepted changes nothing, however much later it comes.
+5. Repeating a report that was accepted changes nothing, however much later it comes, even after a change of memory.
 6. A piece that I haven't reported is never counted as lost.
 7. With marks, a report or span that reaches a piece I haven't sent changes nothing.
-8. With marks, my tally, fit, replays and advice, checked or not, are those of a tuner without marks that was given just my accepted reports below the settled mark, in any order.
+8. With marks, my tally, fit, replays and advice, checked or not, are those of a tuner without marks that was given just my accepted reports below the settled mark, in any order. If the memory changes, that tuner has the same changes, and gets each report between the same two changes as it settled.
 9. Moving a mark never counts an unreported piece as lost, and never lets a repeated report count again.
 10. However the pieces missing from the record turn out, a trial counted as failed did fail, and one counted as survived did survive.
 11. A confirmed or provisional plan is within my limits, meets my target both on the fitted channel and in replay, and no permitted plan that does so is cheaper. On a measured channel, checked advice is unreachable exactly when none does.
 12. A plan is called confirmed exactly when the record bears it out.
 13. Neither a replay nor checked advice changes the tuner.
+14. The tuner never learns from more reports than the memory that I last set.
+15. A change of memory forgets only the lowest-numbered settled reports, and no more of them than it has to. Every other report, both marks and every block's plan stay as they were.
 
 ## Other rules
 - In the model, a burst loses everything and a good spell loses nothing. So bursts that lose only some of their pieces seem short, and a plan can miss the target by far.
@@ -25,6 +27,7 @@ None.
 - A plan's delay is the time to send one whole group: depth × (data + repair) × the interval between pieces. The time in transit isn't included.
 - If two reports of a piece disagree, it arrived, whichever report came first.
 - The tuner learns from only the highest-numbered settled reports, 10,000 of them unless the caller says otherwise. Without marks, every report is settled.
+- The memory can be set at any time, to any size that a new tuner accepts. Lowering it forgets at once, raising it brings nothing back, and setting the same size changes nothing.
 - A Tuner may be copied, like any value. The copies give out the same block numbers, so putting back an earlier one can give a block another plan.
 - The fit adds one imagined arrival and one imagined loss to the reports, so a clean record of n pieces gives a loss rate of 1 / (n + 2) and never 0. The tally doesn't include them. For the correlation, it imagines one piece that keeps the state of the one before, and one that doesn't.
 - Losses that are spread more evenly than by chance are treated as independent.
@@ -35,11 +38,13 @@ None.
 - A number that's listed twice in the limits counts once.
 - A target of 0 is unreachable on a channel that loses anything, as every fitted one does, since failure chances are overstated by up to 1e-250 to keep them from rounding to 0.
 - Once the memory is full, a report for a piece below all those that are kept is answered `:too_old`, and isn't counted.
+- So is a report at or below the highest piece that was forgotten or too old, even if the memory has since been raised. Any other settled report is kept while there's room, in any order.
+- A report that's too old still counts as accepted. So it's too old for good, as it would be if it had come sooner and been forgotten.
 - A span that runs backward, or lists an arrival outside itself, is refused and changes nothing.
 - Marks are refused, and change nothing, if the settled mark that's given is above the sent mark that's given, or if the tuner has reports and has never had marks. If both apply, the first is the reason.
 - Neither mark goes back: a number lower than before leaves that mark where it was.
 - A report at or above the sent mark is answered `:not_sent`. A span that ends there is refused whole as `:not_sent`, unless it also runs backward or lists an arrival outside itself. Both count as never made, so they can be made again once the mark has passed.
-- Any other report at or above the settled mark waits. It gets the usual receipt, shows as the piece's fate, and can be corrected. It takes up none of `memory`, is never too old, and has no part in the tally, the fit or the advice until the settled mark passes it.
+- Any other report at or above the settled mark waits. It gets the usual receipt, shows as the piece's fate, and can be corrected. It takes up none of `memory`, is never too old, and has no part in the tally, the fit or the advice until the settled mark passes it. It then comes under whatever memory there is.
 - A report below the settled mark counts as it would without marks, even if it comes after the mark has passed. A span may lie on both sides of the mark.
 - The record is the reports that the tuner learns from, so waiting and forgotten reports have no part in it.
 - A trial is one block laid on the record: data + repair pieces, `depth` apart. One starts at each piece of the record, unless it would end above the record's highest piece.
