@@ -98,6 +98,13 @@ pub fn Tuner.new(limits: Limits, target: Chance, memory: Capacity = 10_000) -> T
   Tuner { planner: Planner(limits, target), history: History(memory), under_way: Blocks() }
 }
 
+// Returns the most settled reports that the tuner will learn from.
+pub fn Tuner.memory(self) -> Capacity { @history.capacity }
+
+// Lowering the memory forgets the lowest-numbered settled reports at once, until the rest fit.
+// Raising it makes room for more, though not at or below a piece that was forgotten or too old.
+pub fn Tuner.set_memory(edit self, memory: Capacity) { @history.set_capacity(memory) }
+
 // Says that all you've sent is below `sent`, and that you expect no more news of the pieces below
 // `settled`. Reports between the two wait, and aren't learned from until `settled` passes them.
 // Neither mark goes back. The first marks have to come before the first report.

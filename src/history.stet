@@ -19,8 +19,8 @@ pub type Receipt =
   | corrected
   // It was known already, or it says that a piece was lost which is known to have arrived.
   | repeated
-  // The history is full of later pieces. This one may have been counted and forgotten, so it's
-  // left out.
+  // The history is full of later pieces, or once was. This one may have been counted and
+  // forgotten, so it's left out.
   | too_old
   // The piece is at or above the sent mark, so the report counts as never made.
   | not_sent
@@ -63,6 +63,9 @@ pub data Tally { arrived: Int, lost: Int }
 pub type History {
   pub readonly capacity: Capacity,
   pub readonly marks: Marks?,
+  // Just above the highest piece that's been forgotten, or turned away as too old. Nothing below it
+  // is taken again, or a repeat could count twice once the capacity is raised.
+  pub readonly floor: PieceNumber,
   fates: SortedMap<PieceNumber, Fate>,
   waiting: Waiting,
 }
@@ -89,7 +92,7 @@ pub fn History.new(capacity: Capacity) -> History {
     result.fate_of(piece) is none and not result.is_too_old(piece)
   }
 
-  History { capacity, marks: none, fates: SortedMap.new(), waiting: Waiting() }
+  History { capacity, marks: none, floor: 0, fates: SortedMap.new(), waiting: Waiting() }
 }
 
 // Returns none for a piece that hasn't been reported, or has been forgotten.
@@ -134,9 +137,14 @@ pub fn History.record(edit self, piece: PieceNumber, fate: Fate) -> ignorable Re
       :lost => @waiting.add_losses(piece, piece)
     }
   } else {
+    if piece < @floor { return :too_old }
     if known is none and @fates.size == @capacity {
-      if @fates.first() is some(oldest) and piece < oldest.key { return :too_old }
-      _ = @fates.pop_first()
+      if @fates.first() is some(oldest) and piece < oldest.key {
+        @floor = piece + 1
+        return :too_old
+      }
+
+      if @fates.pop_first() is some(oldest) { @floor = oldest.key + 1 }
     }
 
     _ = @fates.put(piece, fate)
@@ -182,8 +190,10 @@ fn History.record_settled_span(edit self, first: PieceNumber, last: PieceNumber,
   claim @has_taken_span(old self, first, last, arrived)
   claim if (old self).has_heard_span(first, last, arrived) { identical(self, old self) }
 
-  // Any pieces before `start` would be pushed out by the rest of the span.
-  start = max(first, last - (@capacity - 1))
+  if last < @floor { return }
+
+  // Any pieces before `start` are too old already, or would be pushed out by the rest of the span.
+  start = max(max(first, @floor), last - (@capacity - 1))
   arrivals = Set.of(arrived)
   for piece in start..=last {
     invariant every done in start..piece { @has_heard(done, fate_in(arrived, done)) }
@@ -194,6 +204,7 @@ fn History.record_settled_span(edit self, first: PieceNumber, last: PieceNumber,
 
   if start > first {
     proof earlier_pieces_are_too_old(self, start, last)
+    @floor = max(@floor, start)
   }
 }
 
@@ -249,6 +260,15 @@ fn History.settle_run(edit self, goal: Marks) -> Bool {
   }
 
   true
+}
+
+// Forgets the lowest-numbered settled reports until the rest fit.
+pub fn History.set_capacity(edit self, capacity: Capacity) {
+  while @fates.size > capacity {
+    if @fates.pop_first() is some(oldest) { @floor = oldest.key + 1 }
+  }
+
+  @capacity = capacity
 }
 
 // Returns the settled reports that are kept, in order of piece number.

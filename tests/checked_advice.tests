@@ -1,18 +1,6 @@
 import redundancy { CheckedAdvice, CheckedRating, Fate, Limits, Planner, Rating, Tuner }
-import ./examples { counts, lost_if, plan_of, readme_fate, readme_limits }
+import ./examples { counts, lost_if, plan_of, readme_fate, readme_limits, summary }
 import ./plain_replay { plain_replay }
-
-fn summary(tuner: Tuner) -> Text {
-  (verdict, rating) = match tuner.advise_checked() {
-    :confirmed(cheapest) => ("confirmed", cheapest)
-    :provisional(cheapest) => ("provisional", cheapest)
-    :unreachable(closest) => ("unreachable", closest)
-    :unmeasured(cautious) => return "unmeasured: {cautious}"
-  }
-
-  replay = rating.replay
-  "{verdict}: {rating.plan}, {(replay.survived, replay.failed, replay.undecided)}"
-}
 
 test "an unmeasured channel gets the same cautious plan" {
   var tuner = Tuner(readme_limits, 0.001)

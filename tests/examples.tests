@@ -1,6 +1,6 @@
-// The README's limits and link, and short ways to write plans and counts.
+// The README's limits and link, and short ways to write plans, counts and checked advice.
 
-import redundancy { BlockSize, Depth, Fate, Limits, PieceNumber, Plan, RepairCount, Replay }
+import redundancy { BlockSize, Depth, Fate, Limits, PieceNumber, Plan, RepairCount, Replay, Tuner }
 
 pub const readme_limits = Limits {
   block_sizes: [8, 16, 32],
@@ -24,4 +24,16 @@ pub fn plan_of(block_size: BlockSize, repair_count: RepairCount, depth: Depth) -
 
 pub fn counts(survived: Size, failed: Size, undecided: Size) -> Replay {
   Replay { survived, failed, undecided }
+}
+
+pub fn summary(tuner: Tuner) -> Text {
+  (verdict, rating) = match tuner.advise_checked() {
+    :confirmed(cheapest) => ("confirmed", cheapest)
+    :provisional(cheapest) => ("provisional", cheapest)
+    :unreachable(closest) => ("unreachable", closest)
+    :unmeasured(cautious) => return "unmeasured: {cautious}"
+  }
+
+  replay = rating.replay
+  "{verdict}: {rating.plan}, {(replay.survived, replay.failed, replay.undecided)}"
 }
