@@ -16,14 +16,21 @@ const piece_count = 16
 
 type Piece = Int where 0 <= it < piece_count
 type Memory = Int where 1 <= it <= piece_count
-type Step = marks(Piece, Piece) | report(Piece, Fate) | span(Piece, Piece, List<Piece>)
 
-type Model { memory: Memory, sent: Int, settled: Int, accepted: List<(PieceNumber, Fate)> = [] }
+type Step =
+  | marks(Piece, Piece)
+  | report(Piece, Fate)
+  | span(Piece, Piece, List<Piece>)
+  | memory(Memory)
+
+// `start` has no marks, and was given the reports that settled before the last change of memory.
+// `accepted` has all the others.
+type Model { start: Tuner, sent: Int, settled: Int, accepted: List<(PieceNumber, Fate)> = [] }
 
 // Returns a tuner without marks that's given just the settled reports, in an order of its own.
 fn Model.unmarked(self) -> Tuner {
   var reports = @accepted.filter(((piece, _)) => piece < @settled)
-  var rng = random.new(reports.size), tuner = Tuner(limits, 0.1, memory: @memory)
+  var rng = random.new(reports.size), tuner = copy @start
   rng.shuffle(edit reports)
   for (piece, fate) in reports { tuner.report(piece, fate) }
   tuner
@@ -71,6 +78,13 @@ fn take_step(edit tuner: Tuner, edit model: Model, step: Step) {
         model.accepted.push((piece, if arrived.has(piece) { :arrived } else { :lost }))
       }
     }
+    :memory(memory) => {
+      tuner.set_memory(memory)
+      model.start = model.unmarked()
+      model.start.set_memory(memory)
+      settled = model.settled
+      model.accepted.retain(((piece, _)) => piece >= settled)
+    }
   }
 }
 
@@ -92,7 +106,7 @@ test "a tuner with marks learns what one without would from the settled reports"
 ) {
   // Half of the runs start with everything sent, so that more of their reports wait.
   sent = each(first_sent, piece_count)
-  var tuner = Tuner(limits, 0.1, memory: memory), model = Model { memory, sent, settled: 0 }
+  var tuner = Tuner(limits, 0.1, memory: memory), model = Model { start: tuner, sent, settled: 0 }
   tuner.set_marks(sent, 0)
   for step in steps {
     take_step(edit tuner, edit model, step)
