@@ -94,10 +94,28 @@ fn check_two_million_plans() {
   if time >= 10s { panic("checked advice took {time}") }
 }
 
+// Another 300,000 reports are waiting, and settle into the room that's made for them.
+fn change_the_memory_of_300_000_reports() {
+  var tuner = Tuner(readme_limits, 0.001, memory: 300_000)
+  tuner.set_marks(600_000, 300_000)
+  for piece in 0..600_000 {
+    tuner.report(piece, if piece % 100 < 97 { :arrived } else { :lost })
+  }
+
+  start = Clock.monotonic()
+  tuner.set_memory(1)
+  tuner.set_memory(Int.max_value())
+  time = Clock.monotonic() - start
+  tuner.set_marks(600_000, 600_000)
+  if tuner.tally().lost != 9_001 { panic("the tally is {tuner.tally()}") }
+  if time >= 250ms { panic("two changes of memory took {time}") }
+}
+
 fn main() {
   choose_among_two_million_plans()
   learn_from_a_million_reports()
   settle_two_million_reports()
   check_advice_on_300_000_reports()
   check_two_million_plans()
+  change_the_memory_of_300_000_reports()
 }
