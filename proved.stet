@@ -1,16 +1,18 @@
 // Laws about several calls. This file is only here for its proofs, and users can't import it.
 
 import ./redundancy {
-  Channel, Depth, Fate, PieceNumber, Plan, Planner, Rating, Replay, Tuner, failure_chance,
+  Capacity, Channel, Depth, Fate, PieceNumber, Plan, Planner, Rating, Replay, Tally, Tuner,
+  failure_chance,
 }
 import ./src/checking { checked_plan, how_a_plan_bears_on_the_advice }
-import ./src/history { the_same_reports_are_kept }
+import ./src/history { History, the_same_reports_are_kept }
 import ./src/planner { advised_plan }
 import ./src/replay { has_failed, has_report, has_survived }
 
 // The calls that can change a Tuner today. An `edit self` method that's missing here still has to
 // keep the claims below the type Tuner, which are what these laws need of each call.
 pub type Call =
+  | set_memory(Capacity)
   | set_marks(PieceNumber, PieceNumber)
   | report(PieceNumber, Fate)
   | report_span(PieceNumber, PieceNumber, List<Int>)
@@ -20,6 +22,7 @@ pub type Call =
 // Returns false if the call was refused, or its piece wasn't sent.
 fn make(edit tuner: Tuner, call: Call) -> ignorable Bool {
   match call {
+    :set_memory(memory) => tuner.set_memory(memory)
     :set_marks(sent, settled) => tuner.set_marks(sent, settled) catch _ { return false }
     :report(piece, fate) => if tuner.report(piece, fate) is :not_sent { return false }
     :report_span(first, last, arrived) => tuner.report_span(first, last, arrived) catch _ {
@@ -101,7 +104,7 @@ spec fn reaches(call: Call, piece: PieceNumber) -> Bool {
   match call {
     :report(reported, _) => reported == piece
     :report_span(first, last, _) => first <= piece <= last
-    :set_marks(_, _) | :start_group(_) | :finish_block(_) => false
+    :set_memory(_) | :set_marks(_, _) | :start_group(_) | :finish_block(_) => false
   }
 }
 
@@ -119,27 +122,54 @@ spec fn says_lost(call: Call, piece: PieceNumber) -> Bool {
   match call {
     :report(reported, fate) => reported == piece and fate is :lost
     :report_span(first, last, arrived) => first <= piece <= last and not arrived.has(piece)
-    :set_marks(_, _) | :start_group(_) | :finish_block(_) => false
+    :set_memory(_) | :set_marks(_, _) | :start_group(_) | :finish_block(_) => false
   }
 }
 
-// Two new tuners learn the same if their accepted, settled reports say the same. So the order
-// doesn't matter, nor which reports came in spans, nor when the marks moved or whether there are
-// any.
+pub fn no_more_is_learned_from_than_the_memory_last_set(
+  edit tuner: Tuner,
+  memory: Capacity,
+  later: [Call],
+) -> Tally {
+  proved require leaves_the_memory(later)
+
+  claim result.arrived + result.lost <= memory and tuner.recorded().as_record().size <= memory
+
+  tuner.set_memory(memory)
+  for call in later {
+    invariant tuner.memory() == memory
+
+    make(edit tuner, call)
+  }
+
+  tuner.tally()
+}
+
+pub spec fn leaves_the_memory(calls: [Call]) -> Bool {
+  every call in calls { call is not :set_memory(_) }
+}
+
+// Between changes of memory, two tuners learn the same if their accepted, settled reports say the
+// same. So the order doesn't matter, nor which reports came in spans, nor when the marks moved or
+// whether there are any. They may be new, since a new tuner's floor is 0, or as the next law leaves
+// them.
 pub fn only_the_settled_reports_matter(
   edit a: Tuner,
   a_calls: [Call],
   edit b: Tuner,
   b_calls: [Call],
 ) -> ProofOnly<Bool> {
-  proved require agrees(a, []) and agrees(b, []) and a.recorded().capacity == b.recorded().capacity
+  proved require a.memory() == b.memory() and a.recorded().floor == b.recorded().floor
+  proved require leaves_the_memory(a_calls) and leaves_the_memory(b_calls)
 
   claim result
 
+  spec a_start = a.recorded()
+  spec b_start = b.recorded()
   a_accepted = make_all(edit a, a_calls)
   b_accepted = make_all(edit b, b_calls)
   spec say_the_same = every piece: PieceNumber {
-    settled_fate(a, a_accepted, piece) == settled_fate(b, b_accepted, piece)
+    settled_fate(a, a_start, a_accepted, piece) == settled_fate(b, b_start, b_accepted, piece)
   }
 
   prove if say_the_same { a.recorded().learns_as(b.recorded()) } by {
@@ -150,15 +180,24 @@ pub fn only_the_settled_reports_matter(
   proof_only(not say_the_same or (has_same_tally and a.recorded().learns_as(b.recorded())))
 }
 
+pub fn tuners_that_learn_alike_forget_alike(edit a: Tuner, edit b: Tuner, memory: Capacity) {
+  proved require a.recorded().learns_as(b.recorded())
+
+  claim a.recorded().learns_as(b.recorded()) and a.memory() == b.memory()
+
+  a.set_memory(memory)
+  b.set_memory(memory)
+}
+
 // Returns the calls that were accepted.
 fn make_all(edit tuner: Tuner, calls: [Call]) -> List<Call> {
-  proved require agrees(tuner, [])
+  proved require leaves_the_memory(calls)
 
-  claim agrees(tuner, result) and tuner.recorded().capacity == (old tuner).recorded().capacity
+  claim agrees(tuner.recorded(), (old tuner).recorded(), result)
 
   var accepted = List<Call>()
   for call in calls {
-    invariant agrees(tuner, accepted)
+    invariant agrees(tuner.recorded(), (old tuner).recorded(), accepted)
 
     if make(edit tuner, call) { accepted.push(call) }
   }
@@ -166,20 +205,26 @@ fn make_all(edit tuner: Tuner, calls: [Call]) -> List<Call> {
   accepted
 }
 
-// Whether each piece has the fate that these calls gave it, unless it's too old to keep.
-pub spec fn agrees(tuner: Tuner, accepted: [Call]) -> Bool {
-  every piece: PieceNumber {
-    tuner.recorded().is_too_old(piece) or tuner.fate_of(piece) == reported_fate(accepted, piece)
-  }
+// Whether each piece from the floor up has the fate that these calls left it with. If the floor has
+// risen, the memory is full, and the piece just below it was reported.
+spec fn agrees(now: History, start: History, accepted: [Call]) -> Bool {
+  now.capacity == start.capacity
+    and now.floor >= start.floor
+    and (now.floor == start.floor
+      or (now.is_full() and reported_fate(start, accepted, now.floor - 1) is not none))
+    and every piece: PieceNumber {
+      piece < now.floor or now.fate_of(piece) == reported_fate(start, accepted, piece)
+    }
 }
 
-spec fn reported_fate(calls: [Call], piece: PieceNumber) -> Fate? {
+spec fn reported_fate(start: History, calls: [Call], piece: PieceNumber) -> Fate? {
+  if start.fate_of(piece) == Fate.arrived { return Fate.arrived }
   if calls.any(call => reaches(call, piece) and not says_lost(call, piece)) { return Fate.arrived }
-  if calls.any(call => says_lost(call, piece)) { Fate.lost } else { none }
+  if calls.any(call => says_lost(call, piece)) { Fate.lost } else { start.fate_of(piece) }
 }
 
-spec fn settled_fate(tuner: Tuner, accepted: [Call], piece: PieceNumber) -> Fate? {
-  if tuner.recorded().is_settled(piece) { reported_fate(accepted, piece) } else { none }
+spec fn settled_fate(tuner: Tuner, start: History, accepted: [Call], piece: PieceNumber) -> Fate? {
+  if tuner.recorded().is_settled(piece) { reported_fate(start, accepted, piece) } else { none }
 }
 
 // A caller who checks a rating gets the same answer.

@@ -73,9 +73,13 @@ pub type Tuner { pub readonly planner: Planner, history: History, under_way: Blo
   // Only `set_marks` moves the marks.
   claim every pub method except [set_marks] { @history.marks == old @history.marks }
 
-  // A report that's been heard is never news again, and only reports and marks change the history.
+  // Only `set_memory` changes the memory, and the record always fits in it.
+  claim every pub method except [set_memory] { @memory() == (old self).memory() }
+  claim every pub method { @history.as_record().size <= @memory() }
+
+  // A report that's been heard is never news again, and only these calls change the history.
   claim every pub method { @history.has_heard_all_of(old @history) }
-  claim every pub method except [report, report_span, set_marks] {
+  claim every pub method except [report, report_span, set_marks, set_memory] {
     identical(@history, old @history)
   }
 
@@ -89,6 +93,7 @@ pub fn Tuner.new(limits: Limits, target: Chance, memory: Capacity = 10_000) -> T
     result.planner.limits == limits
       and result.planner.target == target
       and result.history.capacity == memory
+      and result.history.floor == 0
   }
 
   claim if succeeds {
@@ -103,7 +108,21 @@ pub fn Tuner.memory(self) -> Capacity { @history.capacity }
 
 // Lowering the memory forgets the lowest-numbered settled reports at once, until the rest fit.
 // Raising it makes room for more, though not at or below a piece that was forgotten or too old.
-pub fn Tuner.set_memory(edit self, memory: Capacity) { @history.set_capacity(memory) }
+pub fn Tuner.set_memory(edit self, memory: Capacity) {
+  claim @memory() == memory and identical(@under_way, old @under_way)
+  claim if memory == (old self).memory() { identical(self, old self) }
+  claim @history.has_forgotten_lowest(
+    old @history,
+    max(0, (old @history).as_record().size - memory),
+  )
+
+  // Every other report stays as it was, whether it's settled or waiting.
+  claim every piece: PieceNumber {
+    @fate_of(piece) == if piece < @history.floor { none } else { (old self).fate_of(piece) }
+  }
+
+  @history.set_capacity(memory)
+}
 
 // Says that all you've sent is below `sent`, and that you expect no more news of the pieces below
 // `settled`. Reports between the two wait, and aren't learned from until `settled` passes them.
@@ -119,8 +138,10 @@ pub fn Tuner.set_marks(edit self, sent: PieceNumber, settled: PieceNumber) fails
   // No piece gains a fate or changes it, and only one that's too old loses it.
   claim every piece: PieceNumber {
     @fate_of(piece) == (old self).fate_of(piece)
-      or (@fate_of(piece) is none and @history.is_too_old(piece))
+      or (@fate_of(piece) is none and piece < @history.floor)
   }
+
+  claim @history.only_forgets_when_full(old @history, 0, -1)
 
   @history.set_marks(sent, settled)
 }
@@ -131,9 +152,13 @@ pub fn Tuner.report(edit self, piece: PieceNumber, fate: Fate) -> ignorable Rece
   claim result == (old @history).receipt_for(piece, fate)
   claim if (old self).has_heard(piece, fate) or not (old self).has_sent(piece) {
     identical(self, old self)
+  } else if (old @history).is_too_old(piece) {
+    @history.has_turned_away(old @history, piece) and identical(@under_way, old @under_way)
   } else {
     @fate_of(piece) == fate
   }
+
+  claim @history.only_forgets_when_full(old @history, piece, piece)
 
   claim every other: PieceNumber {
     if @fate_of(other) == Fate.lost {
@@ -142,7 +167,7 @@ pub fn Tuner.report(edit self, piece: PieceNumber, fate: Fate) -> ignorable Rece
   }
 
   claim every other: PieceNumber {
-    other == piece or @history.is_too_old(other) or @fate_of(other) == (old self).fate_of(other)
+    other == piece or other < @history.floor or @fate_of(other) == (old self).fate_of(other)
   }
 
   @history.record(piece, fate)
@@ -160,6 +185,8 @@ pub fn Tuner.report_span(edit self, first: PieceNumber, last: PieceNumber, arriv
   claim if succeeds {
     @history.has_counted_span(old @history, first, last, arrived)
   }
+
+  claim @history.only_forgets_when_full(old @history, first, last)
 
   @history.record_span(first, last, arrived)
 }
@@ -263,7 +290,7 @@ pub spec fn Tuner.has_sent(self, piece: PieceNumber) -> Bool { @history.has_sent
 
 pub spec fn Tuner.is_measured(self) -> Bool { @history.is_measured() }
 
-// Whether this report is known already, is overruled by an arrival, or is too old to keep.
+// Whether this report is known already, is overruled by an arrival, or has been let go for good.
 pub spec fn Tuner.has_heard(self, piece: PieceNumber, fate: Fate) -> Bool {
   @history.has_heard(piece, fate)
 }

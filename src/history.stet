@@ -71,6 +71,12 @@ pub type History {
 }
   claim @fates.is_valid() and @fates.size <= @capacity
 
+  // The floor is below all that's kept, and only rises to make way for a later settled piece.
+  claim @floor == 0 or (@fates.size > 0 and @is_settled(@floor))
+  claim every piece: PieceNumber {
+    if @fates.has(piece) { piece >= @floor }
+  }
+
   // Nothing is ever known of a piece that hasn't been sent.
   claim every piece: PieceNumber {
     if @fates.has(piece) or @waiting.fate_of(piece) is not none { @has_sent(piece) }
@@ -87,7 +93,7 @@ pub type History {
   }
 
 pub fn History.new(capacity: Capacity) -> History {
-  claim result.capacity == capacity and result.marks is none
+  claim result.capacity == capacity and result.marks is none and result.floor == 0
   claim every piece: PieceNumber {
     result.fate_of(piece) is none and not result.is_too_old(piece)
   }
@@ -111,19 +117,22 @@ pub fn History.record(edit self, piece: PieceNumber, fate: Fate) -> ignorable Re
   // A report of a sent piece is taken unless it's been heard before, and from then on it has been.
   claim if (old self).has_heard(piece, fate) or not (old self).has_sent(piece) {
     identical(self, old self) and result is :repeated | :too_old | :not_sent
+  } else if (old self).is_too_old(piece) {
+    @has_turned_away(old self, piece)
   } else {
     @fate_of(piece) == fate and result is :recorded | :corrected
   }
 
   claim result == (old self).receipt_for(piece, fate)
   claim @has_heard_all_of(old self) and @marks == old @marks
+  claim @only_forgets_when_full(old self, piece, piece)
   claim if not (old self).is_settled(piece) { identical(@fates, old @fates) }
 
   // No other piece gains a fate or changes it, and only one that's too old loses it.
   claim every other: PieceNumber {
     other == piece
       or @fate_of(other) == (old self).fate_of(other)
-      or (@fate_of(other) is none and @is_too_old(other))
+      or (@fate_of(other) is none and other < @floor)
   }
 
   if @marks is some(marks) and piece >= marks.sent { return :not_sent }
@@ -165,6 +174,7 @@ pub fn History.record_span(edit self, first: PieceNumber, last: PieceNumber, arr
   claim if (old self).has_heard_span(first, last, arrived) { identical(self, old self) }
   claim @has_heard_all_of(old self)
   claim @only_adds_losses(old self, first, last, arrived)
+  claim @only_forgets_when_full(old self, first, last)
   claim if succeeds { @has_counted_span(old self, first, last, arrived) }
 
   if last < first { fail :backward }
@@ -198,13 +208,14 @@ fn History.record_settled_span(edit self, first: PieceNumber, last: PieceNumber,
   for piece in start..=last {
     invariant every done in start..piece { @has_heard(done, fate_in(arrived, done)) }
     invariant @has_counted_span(old self, start, piece - 1, arrived)
+    invariant @only_forgets_when_full(old self, start, piece - 1)
 
     @record(piece, if arrivals.has(piece) { :arrived } else { :lost })
   }
 
-  if start > first {
+  if start > first and start > @floor {
     proof earlier_pieces_are_too_old(self, start, last)
-    @floor = max(@floor, start)
+    @floor = start
   }
 }
 
@@ -221,6 +232,7 @@ pub fn History.set_marks(edit self, sent: PieceNumber, settled: PieceNumber) fai
   claim fails == (old self).refuses_marks(sent, settled)
   claim if fails { identical(self, old self) } else { @has_moved_marks(old self, sent, settled) }
   claim @has_heard_all_of(old self) and @keeps_fates_of(old self)
+  claim @only_forgets_when_full(old self, 0, -1)
 
   if settled > sent { fail :settled_above_sent }
   if @marks is none and not @fates.is_empty() { fail :after_reports }
@@ -230,6 +242,7 @@ pub fn History.set_marks(edit self, sent: PieceNumber, settled: PieceNumber) fai
   @marks = Marks { ..after, settled: before.settled }
   while @settle_run(after) {
     invariant @has_heard_all_of(old self) and @keeps_fates_of(old self)
+    invariant @only_forgets_when_full(old self, 0, -1)
     decreases after.settled - (@marks else after).settled
   }
 }
@@ -240,6 +253,7 @@ fn History.settle_run(edit self, goal: Marks) -> Bool {
   proved require @marks is some(now) and now.sent == goal.sent and now.settled <= goal.settled
 
   claim @has_heard_all_of(old self) and @keeps_fates_of(old self)
+  claim @only_forgets_when_full(old self, 0, -1)
   claim @marks is some(now) and now.sent == goal.sent and now.settled <= goal.settled
   claim if result {
     @marks is some(now) and old @marks is some(was) and now.settled > was.settled
@@ -264,7 +278,31 @@ fn History.settle_run(edit self, goal: Marks) -> Bool {
 
 // Forgets the lowest-numbered settled reports until the rest fit.
 pub fn History.set_capacity(edit self, capacity: Capacity) {
+  claim @capacity == capacity and @marks == old @marks
+  claim if capacity == old @capacity { identical(self, old self) }
+  claim @has_heard_all_of(old self) and @keeps_fates_of(old self)
+  claim @has_forgotten_lowest(old self, max(0, (old self).as_record().size - capacity))
+
+  spec entries = @fates.entries()
   while @fates.size > capacity {
+    invariant @fates.is_valid() and min(entries.size, capacity) <= @fates.size <= entries.size
+    invariant @fates.entries() == entries[entries.size - @fates.size..]
+    invariant if @fates.size == entries.size {
+      identical(self, old self)
+    } else {
+      @floor == entries[entries.size - @fates.size - 1].key + 1
+    }
+
+    invariant @floor >= old @floor and every piece: PieceNumber {
+      @fates.get(piece) == if piece < @floor { none } else { (old @fates).get(piece) }
+    }
+
+    invariant @floor == 0 or (old self).is_settled(@floor)
+    decreases @fates.size
+
+    // A later piece is left, so the floor stays below the settled mark, and can't overflow.
+    prove @fates.has(@fates.entries()[1].key)
+      and sorted.lt(@fates.entries()[0].key, @fates.entries()[1].key)
     if @fates.pop_first() is some(oldest) { @floor = oldest.key + 1 }
   }
 
@@ -372,9 +410,18 @@ pub spec fn History.is_settled(self, piece: PieceNumber) -> Bool {
   piece < marks.settled
 }
 
-// Whether this report is known already, is overruled by an arrival, or is too old to keep.
+// Whether this report is known already, is overruled by an arrival, or is below the floor.
 pub spec fn History.has_heard(self, piece: PieceNumber, fate: Fate) -> Bool {
-  @fate_of(piece) == fate or @fate_of(piece) == Fate.arrived or @is_too_old(piece)
+  @fate_of(piece) == fate or @fate_of(piece) == Fate.arrived or piece < @floor
+}
+
+// Whether the floor is now just above this piece, and nothing else has changed.
+pub spec fn History.has_turned_away(self, before: History, piece: PieceNumber) -> Bool {
+  @floor == piece + 1
+    and @capacity == before.capacity
+    and @marks == before.marks
+    and identical(@fates, before.fates)
+    and identical(@waiting, before.waiting)
 }
 
 pub spec fn History.receipt_for(self, piece: PieceNumber, fate: Fate) -> Receipt {
@@ -385,9 +432,20 @@ pub spec fn History.receipt_for(self, piece: PieceNumber, fate: Fate) -> Receipt
 }
 
 pub spec fn History.is_too_old(self, piece: PieceNumber) -> Bool {
-  @is_settled(piece) and @fates.size == @capacity and every later: PieceNumber {
+  if piece < @floor { return true }
+  @is_settled(piece) and @is_full() and every later: PieceNumber {
     if @fates.has(later) { piece < later }
   }
+}
+
+pub spec fn History.is_full(self) -> Bool { @fates.size == @capacity }
+
+// Whether the capacity is as it was, and the floor too unless the history is full. If it rose, it's
+// just above a piece that had a fate, or that's among those reported from `first` to `last`.
+pub spec fn History.only_forgets_when_full(self, before: History, first: Int, last: Int) -> Bool {
+  if @capacity != before.capacity or @fates.size < before.fates.size { return false }
+  if @floor <= before.floor { return @floor == before.floor }
+  @is_full() and (first <= @floor - 1 <= last or before.fate_of(@floor - 1) is not none)
 }
 
 // Whether repeating this span would add nothing. `has_counted_span` says what it recorded.
@@ -398,18 +456,26 @@ pub spec fn History.has_heard_span(self, first: Int, last: Int, arrived: [Int]) 
 }
 
 pub spec fn History.has_heard_all_of(self, before: History) -> Bool {
-  @capacity == before.capacity and every piece: PieceNumber {
+  @floor >= before.floor and every piece: PieceNumber {
     every fate: Fate {
       if before.has_heard(piece, fate) { @has_heard(piece, fate) }
     }
   }
 }
 
-// Whether no piece has gained a fate or changed it, and only those that are too old have lost it.
+// Whether no piece has gained a fate or changed it, and only those below the floor have lost it.
 pub spec fn History.keeps_fates_of(self, before: History) -> Bool {
   every piece: PieceNumber {
-    @fate_of(piece) == before.fate_of(piece) or (@fate_of(piece) is none and @is_too_old(piece))
+    @fate_of(piece) == before.fate_of(piece) or (@fate_of(piece) is none and piece < @floor)
   }
+}
+
+// Whether the record has lost just its `count` lowest reports, and the floor has just cleared them.
+pub spec fn History.has_forgotten_lowest(self, before: History, count: Int) -> Bool {
+  record = before.as_record()
+  0 <= count <= record.size
+    and @as_record() == record[count..]
+    and @floor == if count == 0 { before.floor } else { record[count - 1].piece + 1 }
 }
 
 spec fn History.has_taken_span(
@@ -424,9 +490,10 @@ spec fn History.has_taken_span(
     and @has_heard_all_of(before)
     and @only_adds_losses(before, first, last, arrived)
     and @has_counted_span(before, first, last, arrived)
+    and @only_forgets_when_full(before, first, last)
 }
 
-// Whether each piece that isn't too old to keep has the fate that this span should leave it with.
+// Whether each piece from the floor up has the fate that this span should leave it with.
 pub spec fn History.has_counted_span(
   self,
   before: History,
@@ -435,7 +502,7 @@ pub spec fn History.has_counted_span(
   arrived: [Int],
 ) -> Bool {
   every piece: PieceNumber {
-    if not @is_too_old(piece) {
+    if piece >= @floor {
       if piece < first or piece > last {
         @fate_of(piece) == before.fate_of(piece)
       } else if arrived.has(piece) or before.fate_of(piece) == Fate.arrived {
@@ -469,8 +536,10 @@ spec fn fate_in(arrived: [Int], piece: Int) -> Fate {
 // A run of reports that's as long as the capacity leaves no room for any piece before it.
 proof fn earlier_pieces_are_too_old(history: History, start: PieceNumber, last: PieceNumber) {
   require last - start + 1 == history.capacity and history.is_settled(last)
+  require history.floor < start
   require every piece in start..=last { history.has_heard(piece, :lost) }
 
+  claim history.is_full()
   claim every piece: PieceNumber {
     if piece < start { history.is_too_old(piece) }
   }
@@ -482,18 +551,20 @@ proof fn earlier_pieces_are_too_old(history: History, start: PieceNumber, last: 
   }
 }
 
-// Whether each report that `other` learns from is one that this learns from too, or has let go.
+// Whether each report that `other` learns from is one that this learns from too, or has let go. The
+// same goes for the highest piece that `other` has let go, which it did because it's full.
 pub spec fn History.has_seen_all_of(self, other: History) -> Bool {
-  every piece: PieceNumber {
-    if other.learns_from(piece) {
-      @is_too_old(piece) or (@learns_from(piece) and @fate_of(piece) == other.fate_of(piece))
+  (other.floor <= @floor or (other.is_full() and @learns_from(other.floor - 1)))
+    and every piece: PieceNumber {
+      if other.learns_from(piece) {
+        piece < @floor or (@learns_from(piece) and @fate_of(piece) == other.fate_of(piece))
+      }
     }
-  }
 }
 
-// Whether the tally and the fit have the same reports to read in both.
+// Whether the tally and the fit have the same reports to read in both, above the same floor.
 pub spec fn History.learns_as(self, other: History) -> Bool {
-  @fates.entries() == other.fates.entries()
+  @fates.entries() == other.fates.entries() and @floor == other.floor
 }
 
 // Two histories of one size that have seen the same reports have let the same ones go.
@@ -503,34 +574,25 @@ pub proof fn the_same_reports_are_kept(a: History, b: History) {
   claim a.learns_as(b)
   claim every fate: Fate { a.count_of(fate) == b.count_of(fate) }
 
-  prove every piece: PieceNumber {
-    if a.learns_from(piece) { not b.is_too_old(piece) }
-  } by {
-    is_kept_by_both(a, b, piece)
-  }
-
-  prove every piece: PieceNumber {
-    if b.learns_from(piece) { not a.is_too_old(piece) }
-  } by {
-    is_kept_by_both(b, a, piece)
-  }
-
+  has_let_as_much_go(a, b)
+  has_let_as_much_go(b, a)
   prove every piece: PieceNumber { a.fates.get(piece) == b.fates.get(piece) }
 
   sorted.same_lookups_mean_same_entries(a.fates.entries(), b.fates.entries())
 }
 
-// If `b` were full of later pieces, `a` would have those and this one too, which wouldn't fit.
-proof fn is_kept_by_both(a: History, b: History, piece: PieceNumber) {
-  require a.capacity == b.capacity and a.has_seen_all_of(b) and a.learns_from(piece)
+// If `b` had the higher floor, `a` would have the piece just below it and all that fills `b`, which
+// wouldn't fit.
+proof fn has_let_as_much_go(a: History, b: History) {
+  require a.capacity == b.capacity and a.has_seen_all_of(b)
 
-  claim not b.is_too_old(piece)
+  claim b.floor <= a.floor
 
-  if b.is_too_old(piece) {
+  if b.floor > a.floor {
     in_a = a.fates.entries().map(entry => Int(entry.key))
     in_b = b.fates.entries().map(entry => Int(entry.key))
     prove every other: PieceNumber { a.fates.has(other) == in_a.has(other) }
-    prove a.fates.has(piece)
+    prove a.fates.has(b.floor - 1)
 
     pigeonhole(in_b, key => key, in_a)
   }
