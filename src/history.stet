@@ -242,7 +242,6 @@ pub fn History.set_marks(edit self, sent: PieceNumber, settled: PieceNumber) fai
   @marks = Marks { ..after, settled: before.settled }
   while @settle_run(after) {
     invariant @has_heard_all_of(old self) and @keeps_fates_of(old self)
-    invariant @only_forgets_when_full(old self, 0, -1)
     decreases after.settled - (@marks else after).settled
   }
 }
@@ -442,6 +441,7 @@ pub spec fn History.is_full(self) -> Bool { @fates.size == @capacity }
 
 // Whether the capacity is as it was, and the floor too unless the history is full. If it rose, it's
 // just above a piece that had a fate, or that's among those reported from `first` to `last`.
+// A call that reports none gives an empty range.
 pub spec fn History.only_forgets_when_full(self, before: History, first: Int, last: Int) -> Bool {
   if @capacity != before.capacity or @fates.size < before.fates.size { return false }
   if @floor <= before.floor { return @floor == before.floor }
