@@ -67,6 +67,7 @@ demo/main.stet is a whole sender on a simulated link whose losses change. It the
 | Call | What it does |
 |-|-|
 | `Tuner(limits, target, memory: 10_000)` | Makes a tuner that learns from the `memory` highest-numbered settled reports. It fails if no plan fits the limits. |
+| `set_memory(memory)`, `memory()` | Changes the memory at any time, and reads it. See "Following a change of route". |
 | `set_marks(sent, settled)` | Says that all you've sent is below `sent`, and that you expect no more news of the pieces below `settled`. Neither mark goes back. It fails if `settled` is above `sent`, or if the tuner has reports and has never had marks. |
 | `report(piece, fate)` | Reports one piece as `:arrived` or `:lost`, in any order and any number of times. |
 | `report_span(first, last, arrived)` | Reports that of these pieces, the listed ones arrived and the rest were lost. |
@@ -109,9 +110,28 @@ The first three have the `plan`, its `failure_chance`, its `risk` and its `repla
 
 - **"Confirmed" speaks only of the record, and the channel may do worse.** It may change, or have bursts too rare for the record to hold. Trials overlap too, so they're less evidence than their number suggests. In the demo, with a target of 0.1%, the adequate plan goes on to fail 2.34% of its blocks, and the confirmed one 0.14%.
 - **A provisional plan may not have been tried at all.** One that's longer than the record has no trials, and on a sparse record nearly all are undecided. Its risk then rests on the fit.
-- **The default memory is seldom enough to confirm a plan.** A record with no gaps needs (pieces in a group) / target + (data + repair − 1) × depth reports. At a target of 0.001, that's 160,156 for 32+8 at depth 4, and 300,000 is enough for any plan in the example. The default of 10,000 can't confirm a group of more than 10 pieces at that target. Gaps that leave trials undecided can keep a plan provisional at any length. A longer memory also follows a change more slowly.
+- **The default memory is seldom enough to confirm a plan.** A record with no gaps needs (pieces in a group) / target + (data + repair − 1) × depth reports. At a target of 0.001, that's 160,156 for 32+8 at depth 4, and 300,000 is enough for any plan in the example. The default of 10,000 can't confirm a group of more than 10 pieces at that target. Gaps that leave trials undecided can keep a plan provisional at any length. A longer memory also follows a change more slowly, unless you lower it for a while.
 - **Memory:** a kept report takes about 11 bytes if they come in order, so 300,000 take about 3 MB. While either call runs, it takes 16 more for each report, and 16 for each level of the plan's depth.
 - **Time:** a replay takes 10 to 25 ns for each report in the record, or about 4 ms for 300,000, whatever the gaps or the block's length. Checked advice costs an `advise`, and a replay of each plan that could still win. With the example's limits that's 1 to 2 ms for 10,000 reports, and 30 to 170 ms for 300,000, so don't ask before every group. If the gaps between 300,000 reports are all different, the fit takes it to about 0.6 s. With two million plans and 10,000 reports it takes 0.1 to 0.3 s on most records, and took 7 s on one with an outage. At worst, every plan is replayed.
+
+## Following a change of route
+Lower the memory when the route changes, so that the old route's reports are soon pushed out. Raise it again once they're gone, to confirm a plan for the new one.
+
+```stet
+// The route has changed, and the next piece is the first on the new one.
+changed_at = sent
+tuner.set_memory(10_000)
+
+// Later, each time that the settled mark moves. If some pieces go unreported, wait that much longer.
+if settled - changed_at >= 10_000 { tuner.set_memory(300_000) }
+```
+
+Say that the example's link now loses one piece in 1,000. After 10,000 reports the advice has gone from 32+8 at depth 4 to 32+1 at depth 2. By 70,000 it's 32+1 at depth 1, and confirmed.
+
+- **Lowering** forgets the lowest-numbered settled reports at once, until the rest fit. The tally, the fit, replays and advice go by what's left, so the channel may become unmeasured. Lowering from 300,000 reports takes about 3 ms, and from 30 million about 2 s.
+- **Raising** keeps every report, and nothing more is forgotten until the new memory is full. So if you raise it too soon, the old route's last reports stay for a long time.
+- **What's forgotten stays forgotten.** The new room is for settled reports, in any order, above the highest piece that was forgotten or answered `:too_old`. A report at or below that piece is still too old, even if it's the first for its piece, since the tuner can't tell it from a repeat.
+- **Waiting reports, the marks and the blocks under way aren't touched.** A waiting report comes under whatever memory there is when the settled mark passes it. Setting the same size changes nothing.
 
 ## What's proved
 **Plans**
@@ -133,17 +153,22 @@ The first three have the `plan`, its `failure_chance`, its `risk` and its `repla
 - A group's sending order has each piece of its blocks, and puts each block's pieces `depth` apart.
 
 **Reports**
-- Repeating a report or a span that was accepted changes nothing, whatever was called in between, `set_marks` included.
+- Repeating a report or a span that was accepted changes nothing, whatever was called in between, `set_marks` and `set_memory` included. A report that was too old counts as accepted.
 - A piece is only recorded as lost if a report said so.
-- An accepted report or span gives each of its pieces the fate that it says, unless the piece is known to have arrived or is too old to keep. Any other piece stays as it was, unless it's now too old. A piece is too old only if it's settled, and `memory` later settled ones are kept.
+- An accepted report or span gives each of its pieces the fate that it says, unless the piece is known to have arrived or is too old to keep. Any other piece stays as it was, unless it's now too old. A piece is too old only if it's settled, and either `memory` later settled ones are kept, or it's at or below a reported piece that was let go when the memory was full or lowered.
 - A report's receipt says what became of it. A span is refused only if it runs backward, lists an arrival outside itself or reaches the sent mark, and then nothing changes.
 - The tally and the fitted loss rate come from just the settled reports that are kept. `count_pairs`, which prepares reports for the fit of the correlation, pairs each with the one before, at their true distance. The rest of that fit is only tested.
+
+**Memory**
+- The tuner never learns from more reports than the memory that you last set, and no other call changes that size.
+- A change of memory forgets just the lowest-numbered settled reports that no longer fit. Every other report, both marks and every block's plan stay as they were. Setting the same size changes nothing at all.
+- No other call forgets a report, or makes a piece too old, unless it leaves the memory full.
 
 **Marks**
 - Marks are refused exactly when the table above says, and then nothing changes. Otherwise each moves up to the number given, and never back. No other call moves them.
 - A report or span that reaches a piece at or above the sent mark changes nothing.
 - Moving a mark gives no piece a fate and changes none, except that a piece may become too old.
-- Two tuners with the same `memory` learn from the same reports, and give the same tally, if their accepted reports of settled pieces say the same. The order doesn't matter, nor which came in spans, nor when the marks moved, nor whether one tuner has no marks. That their fits and advice, checked or not, are then equal is only tested.
+- Two new tuners with the same `memory` learn from the same reports, and give the same tally, if their accepted reports of settled pieces say the same. The order doesn't matter, nor which came in spans, nor when the marks moved, nor whether one tuner has no marks. If they then have the same change of memory, they still agree, and the same holds again until the next. That their fits and advice, checked or not, are then equal is only tested.
 
 No index or integer arithmetic can fail.
 
@@ -163,7 +188,8 @@ No index or integer arithmetic can fail.
 - That the fitted correlation is the best one, against a score that shares no code with the fit, with gaps of up to billions of pieces between reports. It's found by a numerical search.
 - That the fit finds a simulated channel with all, half or a third of its pieces reported, and measures bursts of up to 300 million pieces.
 - Which plan a Tuner offers while the channel is unmeasured, and which reason is given for a refused span or refused marks.
-- That a tuner with marks has the fit and the advice of one without, which was given just the settled reports in another order.
+- That a tuner with marks has the fit and the advice of one without, which was given just the settled reports, in another order between changes of memory.
 - That the fit's shortcut across long gaps changes no digit.
 - That replay and checked advice are quick, with 300,000 reports, the longest blocks or two million plans.
+- That a change of memory is quick with 300,000 reports.
 - That a vast span is quick and small, whether or not it waits.

@@ -74,6 +74,26 @@ test "lowering the memory follows a better link, and leaves the blocks under way
   expect tuner.start_group(plan_of(32, 1, 2)).first_block == 4
 }
 
+test "the README's way to follow a change of route" {
+  changed_at = 300_000
+  var tuner = Tuner(readme_limits, 0.001, memory: 300_000)
+  tuner.set_marks(changed_at, changed_at)
+  for piece in 0..changed_at { tuner.report(piece, readme_fate(piece)) }
+
+  tuner.set_memory(10_000)
+  for piece in changed_at..370_000 {
+    settled = piece + 1
+    tuner.set_marks(settled, settled)
+    tuner.report(piece, lost_if(piece % 1_000 == 999))
+    if settled - changed_at >= 10_000 { tuner.set_memory(300_000) }
+    if settled == 310_000 {
+      expect summary(tuner) == "provisional: 32+1 at depth 2, (9936, 0, 0)"
+    }
+  }
+
+  expect summary(tuner) == "confirmed: 32+1 at depth 1, (69968, 0, 0)"
+}
+
 test "lowering the memory can leave the channel unmeasured" {
   var tuner = Tuner(readme_limits, 0.001)
   for piece in [0, 1, 20, 40] { tuner.report(piece, :arrived) }
