@@ -134,48 +134,56 @@ Say that the example's link now loses one piece in 1,000. After 10,000 reports t
 - **Waiting reports, the marks and the blocks under way aren't touched.** A waiting report comes under whatever memory there is when the settled mark passes it. Setting the same size changes nothing.
 
 ## What's proved
+The proofs about advice go by the fitted channel and the calculated failure chances. **That the fit finds the right burst length, and that the calculation gives a block's true chance on that channel, are only tested.** Nothing proves that your link behaves like the model.
+
 **Plans**
 - Every plan that's advised, or that a block starts with, is within the overhead and delay limits and uses only the numbers that you listed. A tuner is refused only if no plan fits, and a group only if its plan doesn't.
-- Every permitted plan is rated once, and its rating is what `failure_chance` gives for that plan and channel. Both equal a plain recurrence, in floats, that rates one plan at a time. That the recurrence gives the true chance is only tested.
+- Every permitted plan is rated once, and its rating is what `failure_chance` gives for that plan and channel, whichever other plans are rated with it.
 - A block of one piece with no repair gets the same rating at every depth.
-- Going by those ratings, an adequate plan meets the target, and no plan that meets it is cheaper. On a measured channel, the target is called unreachable exactly when no plan meets it, and then the closest plan is given. Ties are broken as NOTES.md says.
-- A Tuner's advice is unmeasured exactly when no two of the reports that it learns from are at most 8 pieces apart.
+- An adequate plan's rating meets the target, and no permitted plan that meets it is cheaper. On a measured channel, the target is called unreachable exactly when no permitted plan meets it, and then the closest is given. Ties are broken as NOTES.md says.
+- A Tuner's advice is unmeasured exactly when no two reports in the record are at most 8 pieces apart.
 
 **Replay and checked advice**
 - The record has just the settled reports that are kept, and a replay's three counts are those that looking up each piece of each trial would give.
 - However the pieces missing from the record turn out, a trial counted as failed did fail, and one counted as survived did survive.
-- A confirmed or provisional plan meets the target on the fitted channel and in replay, and no permitted plan that does so is cheaper. On a measured channel, checked advice is unreachable exactly when none does, and then gives the plan with the least risk. Ties go by risk, and the chance, risk and counts that come with a plan are its own.
-- That plan is called confirmed exactly when the record bears it out. Shares are floats, as chances are.
-- Checked advice is unmeasured exactly when `advise` is, and gives the same plan.
+- A confirmed or provisional plan's risk meets the target, and no permitted plan whose risk meets it is cheaper. Risk counts only the trials that are known to have failed, so a provisional plan may have survived none.
+- On a measured channel, checked advice is unreachable exactly when no permitted plan's risk meets the target, and then gives the plan with the least risk.
+- Ties are broken as in `advise`, with risk in place of failure chance. The chance, risk and counts that come with a plan are its own.
+- The chosen plan is called confirmed exactly when the record bears it out, as the table of checked advice says. That speaks only of trials, and none starts at an unreported piece. So a plan can be confirmed even if a long stretch, such as an outage, was never reported.
+- Checked advice is unmeasured exactly when `advise` is, and then gives the same plan.
 
 **Blocks**
-- A block keeps the plan it started with until it's finished, whatever else is called, and never has one again. `finish_block` forgets just that block, and says truly whether it was under way.
-- A group's sending order has each piece of its blocks, and puts each block's pieces `depth` apart.
+- A block keeps the plan it started with until it's finished, whatever else is called. A finished block never gets another plan.
+- `finish_block` forgets just that block, and says whether it was under way.
+- A group's sending order has each piece of its blocks once, and puts each block's pieces `depth` apart.
 
 **Reports**
 - Repeating a report or a span that was accepted changes nothing, whatever was called in between, `set_marks` and `set_memory` included. A report that was too old counts as accepted.
 - A piece is only recorded as lost if a report said so.
-- An accepted report or span gives each of its pieces the fate that it says, unless the piece is known to have arrived or is too old to keep. Any other piece stays as it was, unless it's now too old. A piece is too old only if it's settled, and either `memory` later settled ones are kept, or it's at or below a reported piece that was let go when the memory was full or lowered.
+- An accepted report or span gives each of its pieces the fate that it says, unless the piece is known to have arrived or is too old. Any other piece stays as it was, unless it's now too old.
+- Only a settled piece can be too old. Either the memory is full of later pieces, or it's at or below a reported piece that was let go when the memory was full or lowered.
 - A report's receipt says what became of it. A span is refused only if it runs backward, lists an arrival outside itself or reaches the sent mark, and then nothing changes.
-- The tally and the fitted loss rate come from just the settled reports that are kept. `count_pairs`, which prepares reports for the fit of the correlation, pairs each with the one before, at their true distance. The rest of that fit is only tested.
+- The tally and the fitted loss rate come from just the record. That the fitted burst length does too is only tested, apart from the step that pairs each report with the one before.
 
 **Memory**
-- The tuner never learns from more reports than the memory that you last set, and no other call changes that size.
+- The record never has more reports than the memory that you last set, and no other call changes that size.
 - A change of memory forgets just the lowest-numbered settled reports that no longer fit. Every other report, both marks and every block's plan stay as they were. Setting the same size changes nothing at all.
 - No other call forgets a report, or makes a piece too old, unless it leaves the memory full.
 
 **Marks**
-- Marks are refused exactly when the table above says, and then nothing changes. Otherwise each moves up to the number given, and never back. No other call moves them.
+- Marks are refused exactly when the table of calls says, and then nothing changes. Otherwise each moves up to the number given, and never back. No other call moves them.
 - A report or span that reaches a piece at or above the sent mark changes nothing.
 - Moving a mark gives no piece a fate and changes none, except that a piece may become too old.
-- Two new tuners with the same `memory` learn from the same reports, and give the same tally, if their accepted reports of settled pieces say the same. The order doesn't matter, nor which came in spans, nor when the marks moved, nor whether one tuner has no marks. If they then have the same change of memory, they still agree, and the same holds again until the next. That their fits and advice, checked or not, are then equal is only tested.
+- Two new tuners with the same memory have the same record and tally if they've accepted the same news of settled pieces. The order doesn't matter, nor which reports came in spans, nor when the marks moved, nor whether one tuner has no marks. That their fits and advice are then equal is only tested.
+- That still holds if both have the same changes of memory, so long as they've accepted the same news of settled pieces by each change. It can matter whether a report settles before a change or after it.
 
 No index or integer arithmetic can fail.
 
 ### Where the proofs stop
-- The claims are about calls that return. Five about advice also assume that `Planner.ratings`, `Planner.cautious_plan`, `Tuner.channel` and, on an unmeasured channel, `Tuner.advise` return. Advising does the work of those calls itself, and they could only end early by running out of memory, or by one of the two panics about chances below.
-- The recurrence shares `Channel.step` with the code. That gives the chances for two pieces some distance apart, and is only tested.
-- "Whatever else is called" is proved for any sequence of today's calls, which `Call` in proved.stet lists. A public `edit self` method that's added to Tuner has to prove the claims below that type, so it can't change a block's plan or what's recorded in `self`. Other code in redundancy.stet would be outside both: a plain function that edited a Tuner's fields, or a method that edited a second Tuner or returned a changed one. There's none. Nor do they cover replacing a Tuner with another, such as an earlier copy.
+- They say what a call does if it returns, and nothing of its time or memory. Some about advice assume that fitting the channel and rating the plans return too. Those could only fail by running out of memory, or by one of the two panics about chances below.
+- Chances and shares are floats, so rounding can decide between two that differ only in their last digits.
+- They follow one Tuner through any sequence of today's calls, which `Call` in proved.stet lists. They don't cover replacing it with another, such as an earlier copy, which can give a block another plan.
+- If you change this package, a new public `edit self` method of Tuner has to prove the claims below that type, so it can't change a block's plan or what's recorded. Nothing holds other new code in redundancy.stet to them, such as a plain function that edits a Tuner's fields, or a method that edits a second Tuner or returns a changed one. There's no such code today.
 
 ## What's checked at run time
 - Three panics remain: two that a calculated chance is from 0 to 1, and one that fewer than 2^56 blocks have been started.
@@ -183,7 +191,7 @@ No index or integer arithmetic can fail.
 
 ## What's only tested
 - Failure chances, against a sum over every pattern of losses, and against blocks sent over a simulated channel. A chance is 0 only on a channel that loses nothing.
-- `Channel.step`, against single steps joined together, to seven digits at any depth.
+- `Channel.step`, which gives the chances for two pieces some distance apart, against single steps joined together, to seven digits at any depth. The ratings and their claims both use it.
 - That listing the plans is quick when few of them fit.
 - That the fitted correlation is the best one, against a score that shares no code with the fit, with gaps of up to billions of pieces between reports. It's found by a numerical search.
 - That the fit finds a simulated channel with all, half or a third of its pieces reported, and measures bursts of up to 300 million pieces.
