@@ -28,3 +28,26 @@ Each of these follows the rules as they're written, and could hurt a user.
 3. **Should a raised memory refuse the first report of an old piece?** This is the open question in NOTES.md. With a memory of 300,000, report just the arrivals among the first 30,000 pieces of the README's link. Set the memory to 10,000, and back to 300,000. The first report that 19,599 was lost is too old, with room for 290,000 more.
 4. **Should the README's way to follow a change of route say to report first, and then move the settled mark?** Its first example moves the mark and then reports. With that order and batches of 1,000, the memory is raised while 1,000 of the old route's reports are left. After 100,000 on the new route, 32+2 at depth 2 is confirmed, at twice the overhead of the 32+1 at depth 1 that the other order gives.
 5. **Should `advise` still say "adequate" where the model doesn't fit?** The demo's link with partial bursts fails 2.34% of the blocks of a plan that's rated 0.03%. If only the arrivals of the README's link are reported, 8+0 is adequate, and it fails about 8% of blocks. Checked advice catches the first, and calls the second provisional.
+
+## 2027-01-07, of 3f66ac5
+I looked where the review above didn't, and found no new bug. The code hasn't changed since, so its two bugs and five questions are still open. The target is 0.001, and the limits are the README's unless others are given.
+
+### What I tried
+All of it ran in a separate project that added this package and was built with `stet build`.
+- 3,003 failure chances against 60-digit arithmetic, with loss rates and correlations at or near 0 and 1, and depths and block sizes up to 65,535. They agreed to 11 digits, apart from the 1e-250 that NOTES.md allows.
+- Two million random steps that start, look up and finish blocks, among reports and changes of memory, against a model. Every plan, refusal and sending order agreed.
+- Limits with empty, unsorted and repeated lists, a delay that's negative or just fits, and the largest overhead, delay and interval. Targets of 0 and 1, and the text of the refusals.
+- A long life: 160 million shuffled reports and 16 million blocks, with marks. It stayed under 1 MB and kept its speed. Lowering the memory from ten million reports gave the space back.
+- The true failure chance of what's advised on random links, and the gaps that the first review didn't list: late arrivals, rough fits, a corrupt span, plans with no trials and putting back an earlier copy. The last two did only what the README says.
+- The first review's bug 1 also shows with far fewer plans. Its record took 29 s with 16,270 of them: block sizes 1 to 64, repair counts 0 to 32, depths 1 to 16 and a delay of 1s.
+
+### For the owner to decide
+Each of these follows the rules as they're written, and could hurt a user. The worst is first.
+1. **Should a piece that arrives too late to be used count as arrived?** With a memory of 300,000 and both marks at 300,000, report that many pieces of the README's link. 32+8 at depth 4 is confirmed. Now say that the lost pieces were held up past their deadline, and report that those below 299,000 arrived. 8+0 at depth 1 is *confirmed*, with (299,900, 93, 0), though 10% of its blocks would miss the deadline. The spec asks for delivery in time, but an arrival overrules a loss even below the settled mark, and the README's example says to pass on each arrival.
+2. **Should the README's way to follow a change of route drop all of the old route's reports?** It keeps 10,000, and shows only a link that gets better. Report 300,000 arrivals, change to a random link that loses 3% in bursts of 3, and lower the memory to 10,000. 8+0 is still confirmed at first. Over the next 10,000 pieces, with checked advice every 100, the advised plans' true failure chance averaged 1.4% in 50 runs. Setting the memory to 1 and then to 10,000 made it 0.10%.
+3. **Should advice allow for having seen few bursts?** The README says that such a fit is rough, but that's so at the default memory on ordinary links that match the model exactly. On a random link that loses 1% in bursts of 20, no plan meets the target. Yet 265 of 600 separate records gave a provisional or confirmed plan, which truly failed 1% of blocks on average and 7.4% at worst. With a memory of 300,000, all of 100 records gave unreachable. It errs the other way too: after two to four reports, all arrivals, the target is *unreachable*.
+4. **Should a tuner without marks be able to recover from a corrupt span?** Report 10,000 pieces of the README's link, and then the span from 10^12 to 10^12 + 9,999 with no arrivals. The README says that this pushes out every real report, but not that it lasts. A million pieces later, real reports are still too old and the target is unreachable. Marks are refused, and lowering the memory and raising it again doesn't help. A new tuner loses the blocks under way.
+5. **Should there be a limit or a warning on what wide limits cost?** The spec has every plan rated, but the README gives 0.2 ms for "a few hundred plans", and no figure for a plan's memory.
+   - With a block size of 50,000, repair counts of 0, 500, 1,000, 2,500, 5,000, 10,000 and 25,000, depths 1 to 64, a delay of 5s and an interval of 1us, there are 448 plans. On 10,000 pieces of the README's link, `advise` took 93 s to give 50000+2500 at depth 1. Rating that plan and all the cheaper ones takes 3.4 s.
+   - The README says that "the lists can be long". With every block size, repair count and depth, and an interval of 20us, there are 62 million plans, and making a tuner and advising took 4.2 GB. At 10us there are four times as many, which I didn't run.
+6. **Should a caller be able to send or save the package's types?** A receiver needs each block's plan, but `is json.Json` is refused for a caller's record that holds a `Plan` or `Limits`. The caller has to copy the fields into a type of its own.
