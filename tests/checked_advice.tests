@@ -1,4 +1,4 @@
-import redundancy { CheckedAdvice, CheckedRating, Fate, Limits, Planner, Rating, Tuner }
+import redundancy { CheckedAdvice, CheckedRating, Fate, Limits, Planner, Rating, Tally, Tuner }
 import ./examples { counts, lost_if, plan_of, readme_fate, readme_limits, summary }
 import ./plain_replay { plain_replay }
 
@@ -63,6 +63,43 @@ test "gaps in the record keep a plan provisional until they're filled" {
   }
 
   expect summary(tuner) == "confirmed: 32+8 at depth 4, (199844, 0, 0)"
+}
+
+test "a plan isn't confirmed across an outage that was never reported" {
+  var tuner = Tuner(readme_limits, 0.001, memory: 300_000)
+  if each(false, true) { tuner.set_marks(400_000, 400_000) }
+  for piece in 0..400_000 {
+    if piece < 150_000 or piece >= 250_000 { tuner.report(piece, :arrived) }
+  }
+
+  expect tuner.tally() == Tally { arrived: 300_000, lost: 0 }
+  expect summary(tuner) == "provisional: 8+0 at depth 1, (299986, 0, 7)"
+  tuner.set_memory(150_000)
+  expect summary(tuner) == "confirmed: 8+0 at depth 1, (149993, 0, 0)"
+}
+
+test "a share of undecided trials and pieces in holes that equals the target meets it" {
+  var tuner = Tuner(readme_limits, 0.001, memory: 300_000)
+  for piece in 0..=100_006 {
+    if piece < 50_000 or piece > 50_093 { tuner.report(piece, :arrived) }
+  }
+
+  expect summary(tuner) == "provisional: 8+0 at depth 1, (99899, 0, 7)"
+  tuner.report(50_093, :arrived)
+  expect summary(tuner) == "confirmed: 8+0 at depth 1, (99900, 0, 7)"
+}
+
+test "8 unreported pieces in a row are a hole, and 7 aren't" {
+  (unreported, expected) = each(
+    (8, "provisional: 32+8 at depth 4, (198244, 0, 0)"),
+    (7, "confirmed: 32+8 at depth 4, (198444, 0, 0)"),
+  )
+  var tuner = Tuner(readme_limits, 0.001, memory: 300_000)
+  for piece in 0..200_000 {
+    if piece % 1_000 >= unreported { tuner.report(piece, readme_fate(piece)) }
+  }
+
+  expect summary(tuner) == expected
 }
 
 test "a plan with no trials is never confirmed, even for the easiest target" {
