@@ -4,7 +4,7 @@ import ./redundancy {
   Capacity, Channel, Depth, Fate, PieceNumber, Plan, Planner, Rating, Replay, Tally, Tuner,
   failure_chance,
 }
-import ./src/checking { checked_plan, how_a_plan_bears_on_the_advice }
+import ./src/checking { checked_plan, count_in_holes, how_a_plan_bears_on_the_advice }
 import ./src/history { History, the_same_reports_are_kept }
 import ./src/planner { advised_plan }
 import ./src/replay { has_failed, has_report, has_survived }
@@ -318,6 +318,7 @@ pub proof fn checked_advice_is_never_wrong_about_the_target(tuner: Tuner, plan: 
 
 pub proof fn a_plan_is_confirmed_just_if_its_replay_bears_it_out(tuner: Tuner) {
   spec target = tuner.planner.target
+  spec in_holes = count_in_holes(tuner.recorded().as_record())
 
   claim if tuner.advise_checked() returns advice
       and advice is :confirmed(chosen) | :provisional(chosen)
@@ -325,7 +326,9 @@ pub proof fn a_plan_is_confirmed_just_if_its_replay_bears_it_out(tuner: Tuner) {
     chosen.replay == counts
       and (advice is :confirmed(_))
         == (counts.trials() > 0
-          and share_of(counts.failed + counts.undecided, counts) <= target
+          and F64(i128(counts.failed + counts.undecided + in_holes))
+              / F64(i128(counts.trials() + in_holes))
+            <= target
           and share_of(chosen.plan.pieces_per_group(), counts) <= target)
   }
 }

@@ -159,10 +159,20 @@ spec fn at_risk(rating: Rating, record: [Report]) -> Rating {
 }
 
 pub spec fn bears_out(record: [Report], plan: Plan, target: F64) -> Bool {
-  trials = count_trials(record, plan)
+  (trials, in_holes) = (count_trials(record, plan), count_in_holes(record))
   trials > 0
-    and F64(trials - count_survived(record, plan)) / F64(trials) <= target
+    and F64(i128(trials - count_survived(record, plan) + in_holes)) / F64(i128(trials + in_holes))
+      <= target
     and F64(plan.depth * (plan.block_size + plan.repair_count)) / F64(trials) <= target
+}
+
+// A hole is a run of 8 or more unreported pieces between two reports of the record.
+pub spec fn count_in_holes(record: [Report]) -> Int {
+  claim 0 <= result <= record.size * Int.max_value()
+
+  if record.size < 2 { return 0 }
+  unreported = record[record.size - 1].piece - record[record.size - 2].piece - 1
+  count_in_holes(record[..record.size - 1]) + if unreported >= 8 { unreported } else { 0 }
 }
 
 spec fn is_no_worse(a: Rating, b: Rating, target: F64) -> Bool {

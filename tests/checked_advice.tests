@@ -128,9 +128,23 @@ fn plain_advice(tuner: Tuner, record: Map<Int, Fate>) -> CheckedAdvice {
 
   replay = cheapest.replay
   trials = replay.survived + replay.failed + replay.undecided
-  worst = max(trials - replay.survived, cheapest.plan.pieces_per_group())
-  is_confirmed = trials > 0 and F64(worst) / F64(trials) <= target
+  in_holes = pieces_in_holes(record).size
+  is_confirmed = trials > 0
+    and F64(replay.failed + replay.undecided + in_holes) / F64(trials + in_holes) <= target
+    and F64(cheapest.plan.pieces_per_group()) / F64(trials) <= target
   if is_confirmed { :confirmed(cheapest) } else { :provisional(cheapest) }
+}
+
+// Tries each 8 pieces in a row, from the lowest report to the highest.
+fn pieces_in_holes(record: Map<Int, Fate>) -> Set<Int> {
+  var pieces = Set<Int>()
+  reported = record.keys().sorted()
+  for start in reported[0]..=reported[reported.size - 1] - 8 {
+    row = List.filled_by(8, at => start + at)
+    if not row.any(piece => record.has(piece)) { pieces.extend(row) }
+  }
+
+  pieces
 }
 
 fn plain_check(rating: Rating, record: Map<Int, Fate>) -> CheckedRating {
@@ -165,4 +179,24 @@ test "checked advice is the first of all the permitted plans, replayed and sorte
   }
 
   expect tuner.advise_checked() == plain_advice(tuner, record)
+}
+
+type Reported = Int where 1 <= it <= 100
+type Outage = Int where 8 <= it <= 1_000_000_000_000
+
+test "a plan is never confirmed if outages hide more than the target's share of the pieces" (
+  stretches: List<(Outage, Reported)>,
+) {
+  target = each(0.05, 0.25, 0.5)
+  var tuner = Tuner(small_limits, target), sent = 100
+  for piece in 0..sent { tuner.report(piece, :arrived) }
+
+  var hidden = 0
+  for (outage, reported) in stretches {
+    hidden += outage
+    sent += outage + reported
+    for piece in sent - reported..sent { tuner.report(piece, :arrived) }
+  }
+
+  expect tuner.advise_checked() is not :confirmed(_) or F64(hidden) / F64(sent) <= target
 }
