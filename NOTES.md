@@ -15,7 +15,7 @@
 9. Moving a mark never counts an unreported piece as lost, and never lets a repeated report count again.
 10. However the pieces missing from the record turn out, a trial counted as failed did fail, and one counted as survived did survive.
 11. A confirmed or provisional plan is within my limits, meets my target both on the fitted channel and in replay, and no permitted plan that does so is cheaper. On a measured channel, checked advice is unreachable exactly when none does.
-12. A plan is called confirmed exactly when the record bears it out.
+12. A plan is called confirmed exactly when the record bears it out, holes included.
 13. Neither a replay nor checked advice changes the tuner.
 14. The tuner never learns from more reports than the memory that I last set.
 15. A change of memory forgets only the lowest-numbered settled reports, and no more of them than it has to. Every other report, both marks and every block's plan stay as they were.
@@ -52,7 +52,8 @@
 - Any plan can be replayed, even outside the limits or on an unmeasured channel.
 - A plan's risk is the greater of its fitted failure chance and the share of all its trials that failed, or the chance alone if it has no trials. So a plan with no trials isn't ruled out by replay, and can be provisional.
 - Checked advice chooses as `advise` does, with risk in place of failure chance, in ties too. It's unmeasured when `advise` is, with the same plan. A dearer plan is never preferred for being confirmed.
-- The record bears a plan out if it has some trials, and two shares of them are at most the target: the failed and undecided trials together, and the number of pieces in one of its groups.
+- A hole is a run of 8 or more unreported pieces between two reports of the record. Its pieces aren't counted as lost, and have no part in a replay's counts, a risk or the choice of plan.
+- The record bears a plan out if it has some trials, and two shares are at most the target: (failed trials + undecided trials + pieces in holes) / (all trials + pieces in holes), and (pieces in one of its groups) / (all trials).
 - A share of trials is a float, rounded once, so 160 of 160,000 meets a target of 0.001.
 - Blocks are numbered from 0, and a number is never used twice.
 - Block sizes, repair counts and depths go up to 65,535 each.

@@ -95,13 +95,13 @@ With the default memory and a few hundred plans, a report takes under 0.1 µs an
 **Waiting reports cost memory** on top of `memory`, with no limit but the gap between your marks, so they pile up if the settled mark stops. Each takes about 30 bytes, and up to about twice that. In a span, each arrival costs that much, and so does each unbroken run of losses, however long. A report that waits takes about 0.3 µs in all, or 2 µs if ten million are waiting and they come in no order.
 
 ## Replay and checked advice
-The **record** is the reports that the tuner learns from, so it has none that are waiting or forgotten. A **trial** is one block laid on it: data + repair pieces, `depth` apart. One starts at each piece of the record, unless it would end above the highest. A trial *survived* if at least as many of its pieces are known to have arrived as the plan has data pieces, and *failed* if more are known to be lost than it has repair pieces. Otherwise it's *undecided*.
+The **record** is the reports that the tuner learns from, so it has none that are waiting or forgotten. A **trial** is one block laid on it: data + repair pieces, `depth` apart. One starts at each piece of the record, unless it would end above the highest. A trial *survived* if at least as many of its pieces are known to have arrived as the plan has data pieces, and *failed* if more are known to be lost than it has repair pieces. Otherwise it's *undecided*. A **hole** is a run of 8 or more unreported pieces between two reports of the record, as when an outage takes your feedback down too.
 
 A plan's **risk** is the greater of its fitted failure chance and the share of its trials that failed, or the chance alone if it has no trials. `advise_checked` chooses as `advise` does, but by risk. Neither it nor `replay` changes the tuner.
 
 | Checked advice | What it gives |
 |-|-|
-| `:confirmed` | The cheapest plan whose risk meets the target, and the record bears it out. It has some trials, and two shares of them are at most the target: the failed and undecided trials together, and the number of pieces in one group. |
+| `:confirmed` | The cheapest plan whose risk meets the target, and the record bears it out. It has some trials, and two shares are at most the target: (failed trials + undecided trials + pieces in holes) / (all trials + pieces in holes), and (pieces in one group) / (all trials). |
 | `:provisional` | That same plan, if the record doesn't bear it out. A dearer plan is never preferred for being confirmed. |
 | `:unreachable` | The plan with the least risk, if no permitted plan's risk meets the target. |
 | `:unmeasured` | The same cautious plan as `advise`. |
@@ -109,8 +109,10 @@ A plan's **risk** is the greater of its fitted failure chance and the share of i
 The first three have the `plan`, its `failure_chance`, its `risk` and its `replay`.
 
 - **"Confirmed" speaks only of the record, and the channel may do worse.** It may change, or have bursts too rare for the record to hold. Trials overlap too, so they're less evidence than their number suggests. In the demo, with a target of 0.1%, the adequate plan goes on to fail 2.34% of its blocks, and the confirmed one 0.14%.
+- **Nothing above the record's highest piece is seen,** even if the marks have passed it. So while your feedback is down, a plan that was confirmed stays confirmed. The silence becomes a hole only once a later report is settled.
+- **A hole can only keep a plan provisional.** Its pieces aren't counted as lost, and it has no say in a replay's counts, a risk or which plan is chosen. It counts until you report its pieces, or the reports below it are forgotten.
 - **A provisional plan may not have been tried at all.** One that's longer than the record has no trials, and on a sparse record nearly all are undecided. Its risk then rests on the fit.
-- **The default memory is seldom enough to confirm a plan.** A record with no gaps needs (pieces in a group) / target + (data + repair − 1) × depth reports. At a target of 0.001, that's 160,156 for 32+8 at depth 4, and 300,000 is enough for any plan in the example. The default of 10,000 can't confirm a group of more than 10 pieces at that target. Gaps that leave trials undecided can keep a plan provisional at any length. A longer memory also follows a change more slowly, unless you lower it for a while.
+- **The default memory is seldom enough to confirm a plan.** A record with no gaps needs (pieces in a group) / target + (data + repair − 1) × depth reports. At a target of 0.001, that's 160,156 for 32+8 at depth 4, and 300,000 is enough for any plan in the example. The default of 10,000 can't confirm a group of more than 10 pieces at that target. Holes, and gaps that leave trials undecided, can keep a plan provisional at any length. A longer memory also follows a change more slowly, unless you lower it for a while.
 - **Memory:** a kept report takes about 11 bytes if they come in order, so 300,000 take about 3 MB. While either call runs, it takes 16 more for each report, and 16 for each level of the plan's depth.
 - **Time:** a replay takes 10 to 25 ns for each report in the record, or about 4 ms for 300,000, whatever the gaps or the block's length. Checked advice costs an `advise`, and a replay of each plan that could still win. With the example's limits that's 1 to 2 ms for 10,000 reports, and 30 to 170 ms for 300,000, so don't ask before every group. If the gaps between 300,000 reports are all different, the fit takes it to about 0.6 s. With two million plans and 10,000 reports it takes 0.1 to 0.3 s on most records, and took 7 s on one with an outage. At worst, every plan is replayed.
 
@@ -149,7 +151,7 @@ The proofs about advice go by the fitted channel and the calculated failure chan
 - A confirmed or provisional plan's risk meets the target, and no permitted plan whose risk meets it is cheaper. Risk counts only the trials that are known to have failed, so a provisional plan may have survived none.
 - On a measured channel, checked advice is unreachable exactly when no permitted plan's risk meets the target, and then gives the plan with the least risk.
 - Ties are broken as in `advise`, with risk in place of failure chance. The chance, risk and counts that come with a plan are its own.
-- The chosen plan is called confirmed exactly when the record bears it out, as the table of checked advice says. That speaks only of trials, and none starts at an unreported piece. So a plan can be confirmed even if a long stretch, such as an outage, was never reported.
+- The chosen plan is called confirmed exactly when the record bears it out, holes included, as the table of checked advice says. That leaves out any silence above the record's highest piece or below its lowest. A gap of 7 pieces or fewer counts only through the trials that it leaves undecided.
 - Checked advice is unmeasured exactly when `advise` is, and then gives the same plan.
 
 **Blocks**

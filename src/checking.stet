@@ -9,6 +9,10 @@ import ./replay {
   Replay, count_failed, count_survived, count_trials, is_in_order, is_replay_of, replay,
 }
 
+// A hole is a run of at least this many unreported pieces between two reports of the record. No
+// trial starts in one, so the trials alone would hide an outage of any length.
+const shortest_hole = 8
+
 pub data CheckedRating {
   plan: Plan,
   // The chance that a block fails on the fitted channel.
@@ -42,7 +46,7 @@ pub fn advise_checked(planner: Planner, channel: Channel?, record: [Report]) -> 
   known = channel else return :unmeasured(planner.cautious_plan())
   best = choose(planner.ratings(known), record, planner.target)
   if best.risk > planner.target { return :unreachable(best) }
-  if is_borne_out(best, planner.target) { :confirmed(best) } else { :provisional(best) }
+  if is_borne_out(best, record, planner.target) { :confirmed(best) } else { :provisional(best) }
 }
 
 fn choose(ratings: [Rating], record: [Report], target: Chance) -> CheckedRating {
@@ -91,13 +95,34 @@ fn is_better(a: Rating, b: Rating, target: Chance) -> Bool {
   is_safer(a, b)
 }
 
-// The target has to hold even if every undecided trial failed, and the record has to be so long
-// that one ruined group would be within it.
-fn is_borne_out(checked: CheckedRating, target: Chance) -> Bool {
-  counts = checked.replay
+// The target has to hold even if every undecided trial failed, and so did a trial for each piece in
+// a hole. The record also has to be so long that one ruined group would be within it.
+fn is_borne_out(checked: CheckedRating, record: [Report], target: Chance) -> Bool {
+  proved require is_in_order(record)
+
+  // A record can reach from 0 to the largest Int, which is one piece more than an Int can count.
+  (counts, in_holes) = (checked.replay, i128(pieces_in_holes(record)))
   counts.trials() > 0
-    and share(counts.failed + counts.undecided, counts) <= target
+    and F64(in_holes + counts.failed + counts.undecided) / F64(in_holes + counts.trials()) <= target
     and share(checked.plan.pieces_per_group(), counts) <= target
+}
+
+fn pieces_in_holes(record: [Report]) -> Int {
+  proved require is_in_order(record)
+
+  claim result == count_in_holes(record) and result >= 0
+
+  var pieces = 0
+  for at, later in record {
+    invariant pieces == count_in_holes(record[..at])
+    invariant pieces == 0 or (at > 0 and pieces <= record[at - 1].piece)
+
+    earlier = record.get(at - 1) else continue
+    unreported = later.piece - earlier.piece - 1
+    if unreported >= shortest_hole { pieces += unreported }
+  }
+
+  pieces
 }
 
 fn share(count: Int, counts: Replay) -> F64 { F64(count) / F64(counts.trials()) }

@@ -102,6 +102,21 @@ test "8 unreported pieces in a row are a hole, and 7 aren't" {
   expect summary(tuner) == expected
 }
 
+test "a hole may reach the highest number that a piece can have" {
+  (target, verdict) = each((0.999, "provisional"), (1.0, "confirmed"))
+  var tuner = Tuner(Limits { ..readme_limits, block_sizes: [1] }, target)
+  for piece in [0, 1, Int.max_value()] { tuner.report(piece, :arrived) }
+  expect summary(tuner) == "{verdict}: 1+0 at depth 1, (3, 0, 0)"
+}
+
+test "nothing outside the record is a hole" {
+  var tuner = Tuner(readme_limits, 0.001)
+  tuner.set_marks(3_000_000, 2_000_000)
+  for piece in 1_000_000..1_010_000 { tuner.report(piece, :arrived) }
+  tuner.report(2_500_000, :arrived)
+  expect summary(tuner) == "confirmed: 8+0 at depth 1, (9993, 0, 0)"
+}
+
 test "a plan with no trials is never confirmed, even for the easiest target" {
   var tuner = Tuner(readme_limits, 1.0)
   tuner.report_span(0, 6, [])
