@@ -1,0 +1,34 @@
+// Follows the README's directions, as a sender would.
+
+import redundancy { PieceNumber, Tally, Tuner }
+import ./examples { readme_fate, readme_limits, summary }
+
+const max_transit = 200ms
+
+// What the README's example does when the receiver says that a piece came.
+fn pass_on(edit tuner: Tuner, piece: PieceNumber, _transit: Duration) {
+  tuner.report(piece, :arrived)
+}
+
+fn tuner_on_readme_link() -> Tuner {
+  var tuner = Tuner(readme_limits, 0.001, memory: 300_000)
+  tuner.set_marks(300_000, 300_000)
+  for piece in 0..300_000 { tuner.report(piece, readme_fate(piece)) }
+  tuner
+}
+
+test "pieces that turn up too late to be used don't weaken the plan" {
+  var tuner = tuner_on_readme_link()
+  for piece in 0..300_000 {
+    if readme_fate(piece) is :lost { pass_on(edit tuner, piece, max_transit + 1us) }
+  }
+
+  expect summary(tuner) == "confirmed: 32+8 at depth 4, (299844, 0, 0)"
+}
+
+test "late news of a piece that came in time still overrules its loss" {
+  var tuner = tuner_on_readme_link()
+  expect summary(tuner) == "confirmed: 32+8 at depth 4, (299844, 0, 0)"
+  expect tuner.report(97, :arrived) == :corrected
+  expect tuner.tally() == Tally { arrived: 291_001, lost: 8_999 }
+}
