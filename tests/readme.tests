@@ -1,7 +1,7 @@
 // Follows the README's directions, as a sender would.
 
 import redundancy { PieceNumber, Tally, Tuner }
-import ./examples { readme_fate, readme_limits, summary }
+import ./examples { lost_if, readme_fate, readme_limits, summary }
 
 const max_transit = 200ms
 
@@ -31,4 +31,28 @@ test "late news of a piece that came in time still overrules its loss" {
   expect summary(tuner) == "confirmed: 32+8 at depth 4, (299844, 0, 0)"
   expect tuner.report(97, :arrived) == :corrected
   expect tuner.tally() == Tally { arrived: 291_001, lost: 8_999 }
+}
+
+type Millis = Int where 0 <= it <= 400
+type Piece = Int where 0 <= it < 4
+type News = timed_out(Piece) | came(Piece)
+
+test "a piece counts as arrived just if it came in time, whenever the sender hears of it" (
+  transits: [Millis; 4],
+  news: List<News>,
+) {
+  var tuner = Tuner(readme_limits, 0.001)
+  tuner.set_marks(4, each(0, 4))
+  for item in news {
+    match item {
+      :timed_out(piece) => tuner.report(piece, :lost)
+      :came(piece) => pass_on(edit tuner, piece, Duration.from_ms(transits[piece]))
+    }
+  }
+
+  for piece in 0..4 {
+    if news.has(:came(piece)) {
+      expect tuner.fate_of(piece) == lost_if(transits[piece] > 200)
+    }
+  }
 }
