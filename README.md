@@ -5,7 +5,15 @@ A Stet package for senders that can't wait for a retry, and so add repair pieces
 Add it to your project with `stet add PATH_TO_THIS_FOLDER tuning/redundancy`.
 
 ```stet
-import tuning/redundancy { Limits, Tuner }
+import tuning/redundancy { Limits, PieceNumber, Tuner }
+
+// Of a deadline of 500 ms, this is what's left once a group has had 300 ms to be sent.
+const max_transit = 200ms
+
+// A piece has arrived only if it came in time to be used. A later one is reported as lost.
+fn pass_on(edit tuner: Tuner, piece: PieceNumber, transit: Duration) {
+  tuner.report(piece, if transit <= max_transit { :arrived } else { :lost })
+}
 
 fn main() {
   limits = Limits {
@@ -24,13 +32,14 @@ fn main() {
   (sent, settled) = (201_000, 200_000)
   tuner.set_marks(sent, settled)
 
-  // Pass on each arrival as you hear of it, and each loss as it times out. Here the last 3 pieces
-  // of each 100 were lost.
+  // Pass on what the receiver says of each piece, and report a loss when one times out. Here the
+  // last 3 pieces of each 100 time out, and then turn up too late, so they stay lost.
   for piece in 0..sent {
     if piece % 100 < 97 {
-      tuner.report(piece, :arrived)
+      pass_on(edit tuner, piece, 40ms)
     } else if piece < settled {
       tuner.report(piece, :lost)
+      pass_on(edit tuner, piece, 900ms)
     }
   }
 
@@ -70,7 +79,7 @@ demo/main.stet is a whole sender on a simulated link whose losses change. It the
 | `set_memory(memory)`, `memory()` | Changes the memory at any time, and reads it. See "Following a change of route". |
 | `set_marks(sent, settled)` | Says that all you've sent is below `sent`, and that you expect no more news of the pieces below `settled`. Neither mark goes back. It fails if `settled` is above `sent`, or if the tuner has reports and has never had marks. |
 | `report(piece, fate)` | Reports one piece as `:arrived` or `:lost`, in any order and any number of times. |
-| `report_span(first, last, arrived)` | Reports that of these pieces, the listed ones arrived and the rest were lost. |
+| `report_span(first, last, arrived)` | Reports that of these pieces, the listed ones arrived in time and the rest were lost. |
 | `advise()` | Goes by the fit alone. Returns the cheapest adequate plan, or the closest if the target is unreachable, or a cautious one if the channel is unmeasured. |
 | `advise_checked()` | Goes by the fit and by replay, and says whether the plan is confirmed. See below. |
 | `replay(plan)` | Counts the trials of any plan, even one outside the limits, that `survived`, `failed` or are `undecided`. |
@@ -86,6 +95,7 @@ demo/main.stet is a whole sender on a simulated link whose losses change. It the
 - **Number pieces in the order they're sent,** data and repair alike, from 0 or any higher number. The numbers mustn't wrap around or start again.
 - **Give marks before your first report, and keep both moving.** A report at or above the sent mark is answered `:not_sent`, a span that ends there is refused whole, and both count as never made. Any other report at or above the settled mark *waits*: it shows in `fate_of` and can be corrected, but has no part in the tally, the fit or the advice until that mark passes it. So if you find losses by a timeout, keep the settled mark that far behind.
 - **Without marks,** every report is believed and counts at once. Losses that are reported late then make the channel look cleaner than it is, and one corrupt span from far ahead pushes out every real report.
+- **A piece has arrived only if it came in time to be used.** Report a later one as lost, and leave it out of a span's arrivals. What matters is when the piece came, and not when you heard of it. The tuner can't tell a late piece from late news, so an arrival always overrules a loss, and passing on late pieces as arrivals would make a slow link look clean.
 - **Report losses too.** A piece with no report is unknown, even below the settled mark, so a channel looks perfectly clean if only its arrivals are reported.
 - **Report runs of neighboring pieces.** The advice is `:unmeasured` unless some two of the reports that the tuner learns from are at most 8 pieces apart. That rule has a limit: a few close reports, even one pair, are enough to pass it. If the rest are further apart than a burst is long, they can't show it, and a plan that's called adequate may still be far too weak.
 - **A failure chance is only as good as the fit,** and has no safety margin. A fit that has seen few bursts is rough, so for a channel that seldom loses anything, raise `memory` or tighten the target. On a channel whose bursts lose only some of their pieces, blocks can fail a hundred times as often as their rating says. Checked advice catches that, if the reports show it.
@@ -199,6 +209,7 @@ No index or integer arithmetic can fail.
 - That the fit finds a simulated channel with all, half or a third of its pieces reported, and measures bursts of up to 300 million pieces.
 - Which plan a Tuner offers while the channel is unmeasured, and which reason is given for a refused span or refused marks.
 - That a tuner with marks has the fit and the advice of one without, which was given just the settled reports, in another order between changes of memory.
+- That the example's way of reporting counts a piece as arrived just if it came in time. The tuner itself never sees a time.
 - That the fit's shortcut across long gaps changes no digit.
 - That replay and checked advice are quick, with 300,000 reports, the longest blocks or two million plans.
 - That a change of memory is quick with 300,000 reports.

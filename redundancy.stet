@@ -147,7 +147,8 @@ pub fn Tuner.set_marks(edit self, sent: PieceNumber, settled: PieceNumber) fails
 }
 
 // Tells the tuner what became of one piece. Reports can come in any order, and be repeated. A piece
-// only counts as lost if it's reported lost.
+// only counts as lost if it's reported lost. An arrival overrules a loss, so report one only for a
+// piece that came in time to be used, and report a later piece as lost.
 pub fn Tuner.report(edit self, piece: PieceNumber, fate: Fate) -> ignorable Receipt {
   claim result == (old @history).receipt_for(piece, fate)
   claim if (old self).has_heard(piece, fate) or not (old self).has_sent(piece) {
@@ -173,8 +174,8 @@ pub fn Tuner.report(edit self, piece: PieceNumber, fate: Fate) -> ignorable Rece
   @history.record(piece, fate)
 }
 
-// Reports that of the pieces from `first` to `last` inclusive, those in `arrived` got through and
-// the others were lost. So leave out of the span any piece that may still be on its way.
+// Reports that of the pieces from `first` to `last` inclusive, those in `arrived` came in time to
+// be used and the others were lost. So leave out of the span any piece that may still come in time.
 pub fn Tuner.report_span(edit self, first: PieceNumber, last: PieceNumber, arrived: [Int])
     fails BadSpan {
   claim succeeds

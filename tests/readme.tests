@@ -3,11 +3,12 @@
 import redundancy { PieceNumber, Tally, Tuner }
 import ./examples { lost_if, readme_fate, readme_limits, summary }
 
+// Of a deadline of 500 ms, this is what's left once a group has had 300 ms to be sent.
 const max_transit = 200ms
 
-// What the README's example does when the receiver says that a piece came.
-fn pass_on(edit tuner: Tuner, piece: PieceNumber, _transit: Duration) {
-  tuner.report(piece, :arrived)
+// A piece has arrived only if it came in time to be used. A later one is reported as lost.
+fn pass_on(edit tuner: Tuner, piece: PieceNumber, transit: Duration) {
+  tuner.report(piece, if transit <= max_transit { :arrived } else { :lost })
 }
 
 fn tuner_on_readme_link() -> Tuner {
