@@ -1,6 +1,6 @@
 // Follows the README's directions, as a sender would.
 
-import redundancy { PieceNumber, Tally, Tuner }
+import redundancy { Fate, PieceNumber, Tally, Tuner }
 import ./examples { lost_if, readme_fate, readme_limits, summary }
 
 // Of a deadline of 500 ms, this is what's left once a group has had 300 ms to be sent.
@@ -56,4 +56,56 @@ test "a piece counts as arrived just if it came in time, whenever the sender hea
       expect tuner.fate_of(piece) == lost_if(transits[piece] > 200)
     }
   }
+}
+
+// What a sender does next: it moves the settled mark, or it reports a piece.
+type Step = settle(PieceNumber) | report(PieceNumber, Fate)
+
+// Follows the README's way to change route. `sent` pieces are sent by the last of the steps.
+fn change_route(edit tuner: Tuner, changed_at: PieceNumber, sent: PieceNumber, steps: [Step]) {
+  tuner.set_memory(10_000)
+  tuner.set_marks(sent, 0)
+  for step in steps {
+    match step {
+      :settle(settled) => {
+        tuner.set_marks(sent, settled)
+        if settled - changed_at >= 10_000 { tuner.set_memory(300_000) }
+      }
+      :report(piece, fate) => tuner.report(piece, fate)
+    }
+  }
+}
+
+type Order = report_first | settle_first
+
+// The new route's first `count` pieces, in batches of 1,000.
+fn batches(count: Size, order: Order, fate_of: fn(PieceNumber) -> Fate) -> List<Step> {
+  var steps = List<Step>()
+  for first in 300_000..300_000 + count by 1_000 {
+    if order is :settle_first { steps.push(:settle(first + 1_000)) }
+    for piece in first..first + 1_000 { steps.push(:report(piece, fate_of(piece))) }
+    if order is :report_first { steps.push(:settle(first + 1_000)) }
+  }
+
+  steps
+}
+
+test "a change to a worse route isn't advised on the old route's reports" {
+  var tuner = Tuner(readme_limits, 0.001, memory: 300_000)
+  tuner.set_marks(300_000, 300_000)
+  for piece in 0..300_000 { tuner.report(piece, :arrived) }
+
+  var unreported = copy tuner
+  change_route(edit unreported, 300_000, 310_000, [])
+  expect summary(unreported) == "unmeasured: 32+16 at depth 4"
+
+  change_route(edit tuner, 300_000, 310_000, batches(10_000, each(Order.all), readme_fate))
+  expect summary(tuner).starts_with("provisional: 32+8 at depth 4,")
+}
+
+test "a change to a better route ends at that route's plan, in either order" {
+  var tuner = tuner_on_readme_link()
+  steps = batches(100_000, each(Order.all), piece => lost_if(piece % 1_000 == 999))
+  change_route(edit tuner, 300_000, 400_000, steps)
+  expect summary(tuner).starts_with("confirmed: 32+1 at depth 1,")
 }
