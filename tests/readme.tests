@@ -109,3 +109,27 @@ test "a change to a better route ends at that route's plan, in either order" {
   change_route(edit tuner, 300_000, 400_000, steps)
   expect summary(tuner).starts_with("confirmed: 32+1 at depth 1,")
 }
+
+// The route changes at piece 6.
+type Nearby = Int where 0 <= it < 12
+
+test "after a change of route, no advice rests on the old one, whatever is still to come of it" (
+  before: List<(Nearby, Fate)>,
+  settled: Nearby,
+  after: List<(Nearby, Fate?)>,
+) {
+  var tuner = Tuner(readme_limits, 0.001, memory: 300_000)
+  tuner.set_marks(6, min(settled, 6))
+  for (piece, fate) in before { tuner.report(piece, fate) }
+
+  // Reports of either route come in any order, on either side of the mark. Piece 11 is never sent.
+  var steps = List<Step>()
+  for (piece, reported) in after {
+    steps.push(if reported is some(fate) { :report(piece, fate) } else { :settle(piece) })
+  }
+
+  change_route(edit tuner, 6, 11, steps)
+  if tuner.advise_checked() is not :unmeasured(_) {
+    for piece in 0..6 { expect tuner.fate_of(piece) is none }
+  }
+}
