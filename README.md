@@ -127,18 +127,22 @@ The first three have the `plan`, its `failure_chance`, its `risk` and its `repla
 - **Time:** a replay takes 10 to 25 ns for each report in the record, or about 4 ms for 300,000, whatever the gaps or the block's length. Checked advice costs an `advise`, and a replay of each plan that could still win. With the example's limits that's 1 to 2 ms for 10,000 reports, and 30 to 170 ms for 300,000, so don't ask before every group. If the gaps between 300,000 reports are all different, the fit takes it to about 0.6 s. With two million plans and 10,000 reports it takes 0.1 to 0.3 s on most records, and took 7 s on one with an outage. At worst, every plan is replayed.
 
 ## Following a change of route
-Lower the memory when the route changes, so that the old route's reports are soon pushed out. Raise it again once they're gone, to confirm a plan for the new one.
+Set the memory to 1 when the route changes. Raise it again once the tuner has forgotten a piece of the new route that you reported, since every piece of the old route is then too old for good.
 
 ```stet
 // The route has changed, and the next piece is the first on the new one.
 changed_at = sent
-tuner.set_memory(10_000)
+var watched: PieceNumber? = none
+tuner.set_memory(1)
 
-// Later, each time that the settled mark moves. If some pieces go unreported, wait that much longer.
-if settled - changed_at >= 10_000 { tuner.set_memory(300_000) }
+// Later, after each report. After a span that's accepted, take its first piece.
+if watched is none and changed_at <= piece < sent { watched = piece }
+if watched is some(first) and tuner.fate_of(first) is none { tuner.set_memory(300_000) }
 ```
 
-Say that the example's link now loses one piece in 1,000. After 10,000 reports the advice has gone from 32+8 at depth 4 to 32+1 at depth 2. By 70,000 it's 32+1 at depth 1, and confirmed.
+Until the memory is raised, the advice is `:unmeasured`, with its cautious plan. From then on it goes by the new route alone, whether that's better or worse. You can report a batch before or after the settled mark passes it, and go on reporting the old route's last pieces. The cost is the new route's first reports: those that settle before the memory is raised are forgotten, all but one.
+
+Say that the example's link now loses one piece in 1,000, and you report in batches of 1,000. After 10,000 reports the advice has gone from 32+8 to 32+1. By 70,000 it's at depth 1, and confirmed. Going from a clean link to the example's, 8+0 is dropped at once, and after 10,000 reports the advice is 32+8 at depth 4.
 
 - **Lowering** forgets the lowest-numbered settled reports at once, until the rest fit. The tally, the fit, replays and advice go by what's left, so the channel may become unmeasured. Lowering from 300,000 reports takes about 3 ms, and from 30 million about 2 s.
 - **Raising** keeps every report, and nothing more is forgotten until the new memory is full. So if you raise it too soon, the old route's last reports stay for a long time.

@@ -74,7 +74,7 @@ test "lowering the memory follows a better link, and leaves the blocks under way
   expect tuner.start_group(plan_of(32, 1, 2)).first_block == 4
 }
 
-test "the README's way to follow a change of route" {
+test "a memory that's lowered for a while, and raised with each report, comes to a better link's plan" {
   changed_at = 300_000
   var tuner = Tuner(readme_limits, 0.001, memory: 300_000)
   tuner.set_marks(changed_at, changed_at)

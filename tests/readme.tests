@@ -63,15 +63,17 @@ type Step = settle(PieceNumber) | report(PieceNumber, Fate)
 
 // Follows the README's way to change route. `sent` pieces are sent by the last of the steps.
 fn change_route(edit tuner: Tuner, changed_at: PieceNumber, sent: PieceNumber, steps: [Step]) {
-  tuner.set_memory(10_000)
+  var watched: PieceNumber? = none
+  tuner.set_memory(1)
   tuner.set_marks(sent, 0)
   for step in steps {
     match step {
-      :settle(settled) => {
-        tuner.set_marks(sent, settled)
-        if settled - changed_at >= 10_000 { tuner.set_memory(300_000) }
+      :settle(settled) => tuner.set_marks(sent, settled)
+      :report(piece, fate) => {
+        tuner.report(piece, fate)
+        if watched is none and changed_at <= piece < sent { watched = piece }
+        if watched is some(first) and tuner.fate_of(first) is none { tuner.set_memory(300_000) }
       }
-      :report(piece, fate) => tuner.report(piece, fate)
     }
   }
 }
@@ -104,10 +106,18 @@ test "a change to a worse route isn't advised on the old route's reports" {
 }
 
 test "a change to a better route ends at that route's plan, in either order" {
+  // If it's reported first, the first batch settles while the memory is 1, which leaves less to go
+  // by.
+  order = each(Order.all)
+  (count, expected) = each(
+    (10_000, "provisional: 32+1 at depth {if order is :report_first { 4 } else { 2 }},"),
+    (70_000, "confirmed: 32+1 at depth 1,"),
+    (100_000, "confirmed: 32+1 at depth 1,"),
+  )
   var tuner = tuner_on_readme_link()
-  steps = batches(100_000, each(Order.all), piece => lost_if(piece % 1_000 == 999))
+  steps = batches(count, order, piece => lost_if(piece % 1_000 == 999))
   change_route(edit tuner, 300_000, 400_000, steps)
-  expect summary(tuner).starts_with("confirmed: 32+1 at depth 1,")
+  expect summary(tuner).starts_with(expected)
 }
 
 // The route changes at piece 6.
@@ -132,4 +142,13 @@ test "after a change of route, no advice rests on the old one, whatever is still
   if tuner.advise_checked() is not :unmeasured(_) {
     for piece in 0..6 { expect tuner.fate_of(piece) is none }
   }
+}
+
+test "an old route that ended in silence leaves no hole" {
+  var tuner = Tuner(readme_limits, 0.001, memory: 300_000)
+  tuner.set_marks(300_000, 290_000)
+  for piece in 0..295_000 { tuner.report(piece, readme_fate(piece)) }
+  steps = batches(100_000, each(Order.all), piece => lost_if(piece % 1_000 == 999))
+  change_route(edit tuner, 300_000, 400_000, steps)
+  expect summary(tuner).starts_with("confirmed: 32+1 at depth 1,")
 }
