@@ -185,6 +185,7 @@ The proofs about advice go by the fitted channel and the calculated failure chan
 - The record never has more reports than the memory that you last set, and no other call changes that size.
 - A change of memory forgets just the lowest-numbered settled reports that no longer fit. Every other report, both marks and every block's plan stay as they were. Setting the same size changes nothing at all.
 - No other call forgets a report, or makes a piece too old, unless it leaves the memory full.
+- A tuner with a memory of 1 is unmeasured. Once a piece that you reported is forgotten, no piece at or below it ever has a fate again. The way to change route rests on these two, and its own lines are only tested.
 
 **Marks**
 - Marks are refused exactly when the table of calls says, and then nothing changes. Otherwise each moves up to the number given, and never back. No other call moves them.

@@ -149,6 +149,46 @@ pub spec fn leaves_the_memory(calls: [Call]) -> Bool {
   every call in calls { call is not :set_memory(_) }
 }
 
+// The README's way to follow a change of route rests on this law and the next.
+pub proof fn a_memory_of_one_is_unmeasured(tuner: Tuner) {
+  require tuner.memory() == 1
+
+  claim not tuner.is_measured()
+}
+
+pub fn nothing_comes_back_from_before_a_forgotten_report(
+  edit tuner: Tuner,
+  watched: PieceNumber,
+  report: Call,
+  between: [Call],
+  later: [Call],
+) -> Bool {
+  proved require reaches(report, watched)
+
+  // The result says whether the report was accepted, and was gone after the calls between.
+  claim if result {
+    every piece: PieceNumber {
+      if piece <= watched { tuner.fate_of(piece) is none }
+    }
+  }
+
+  if not make(edit tuner, report) { return false }
+  for call in between {
+    invariant tuner.has_heard(watched, :lost)
+
+    make(edit tuner, call)
+  }
+
+  if tuner.fate_of(watched) is not none { return false }
+  for call in later {
+    invariant watched < tuner.recorded().floor
+
+    make(edit tuner, call)
+  }
+
+  true
+}
+
 // Between changes of memory, two tuners learn the same if their accepted, settled reports say the
 // same. So the order doesn't matter, nor which reports came in spans, nor when the marks moved or
 // whether there are any. They may be new, since a new tuner's floor is 0, or as the next law leaves
