@@ -215,6 +215,7 @@ No index or integer arithmetic can fail.
 - Which plan a Tuner offers while the channel is unmeasured, and which reason is given for a refused span or refused marks.
 - That a tuner with marks has the fit and the advice of one without, which was given just the settled reports, in another order between changes of memory.
 - That the example's way of reporting counts a piece as arrived just if it came in time. The tuner itself never sees a time.
+- That the way to change route gives no advice on the old route's reports, in any order of reports and marks. The tests run this README's own lines of code.
 - That the fit's shortcut across long gaps changes no digit.
 - That replay and checked advice are quick, with 300,000 reports, the longest blocks or two million plans.
 - That a change of memory is quick with 300,000 reports.

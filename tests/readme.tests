@@ -1,6 +1,7 @@
-// Follows the README's directions, as a sender would.
+// Follows the README's directions, as a sender would. Each line of its code is also in this file.
 
-import redundancy { Fate, PieceNumber, Tally, Tuner }
+import redundancy { Fate, Limits, PieceNumber, Tally, Tuner }
+import system { FakeLog, FakeStdout }
 import ./examples { lost_if, readme_fate, readme_limits, summary }
 
 // Of a deadline of 500 ms, this is what's left once a group has had 300 ms to be sent.
@@ -9,6 +10,81 @@ const max_transit = 200ms
 // A piece has arrived only if it came in time to be used. A later one is reported as lost.
 fn pass_on(edit tuner: Tuner, piece: PieceNumber, transit: Duration) {
   tuner.report(piece, if transit <= max_transit { :arrived } else { :lost })
+}
+
+fn main() {
+  limits = Limits {
+    block_sizes: [8, 16, 32],            // Data pieces in a block.
+    repair_counts: [0, 1, 2, 4, 8, 16],  // Repair pieces in a block.
+    depths: [1, 2, 4, 8],                // Blocks that are interleaved.
+    max_overhead_percent: 50,
+    max_delay: 300ms,
+    piece_interval: 1ms,
+  }
+
+  // At most one block in a thousand may fail. Confirming that takes a long memory.
+  var tuner = Tuner(limits, 0.001, memory: 300_000)
+
+  // 201,000 pieces have been sent, and those below 200,000 have arrived or timed out.
+  (sent, settled) = (201_000, 200_000)
+  tuner.set_marks(sent, settled)
+
+  // Pass on what the receiver says of each piece, and report a loss when one times out. Here the
+  // last 3 pieces of each 100 time out, and then turn up too late, so they stay lost.
+  for piece in 0..sent {
+    if piece % 100 < 97 {
+      pass_on(edit tuner, piece, 40ms)
+    } else if piece < settled {
+      tuner.report(piece, :lost)
+      pass_on(edit tuner, piece, 900ms)
+    }
+  }
+
+  plan = match tuner.advise_checked() {
+    :confirmed(cheapest) => cheapest.plan
+    :provisional(cheapest) => {
+      Log.line("the reports don't bear this plan out yet")
+      cheapest.plan
+    }
+    :unmeasured(cautious) => cautious
+    :unreachable(closest) => {
+      Log.line("can't meet the target: at best {closest.risk} of blocks fail")
+      closest.plan
+    }
+  }
+
+  Console.print("{plan}")  // 32+8 at depth 4
+
+  group = tuner.start_group(plan)
+  for at, slot in group.sending_order() {
+    // Encode and send the piece here, under the channel's next piece number.
+    Console.print("number {sent + at} is piece {slot.index} of block {slot.block}")
+    tuner.set_marks(sent + at + 1, settled)
+  }
+
+  for block in group.blocks() { tuner.finish_block(block) }
+}
+
+test "the README's example runs as it says" {
+  var stdout = FakeStdout.new()
+  code = with Console = edit stdout, Log = FakeLog.new() { main() }
+  lines = stdout.out.utf8_lossy().lines()
+  expect code == 0 and lines[0] == "32+8 at depth 4" and lines.size == 1 + 160
+}
+
+const readme: Str = embed "../README.md"
+const this_file: Str = embed "readme.tests"
+
+test "the README's code is the code that's tested here" {
+  tested = this_file.lines().map(line => line.trim())
+  var is_code = false
+  for line in readme.lines() {
+    if line.starts_with("```") {
+      is_code = not is_code
+    } else if is_code and not line.starts_with("import ") {
+      expect tested.has(line.trim())
+    }
+  }
 }
 
 fn tuner_on_readme_link() -> Tuner {
@@ -61,16 +137,24 @@ test "a piece counts as arrived just if it came in time, whenever the sender hea
 // What a sender does next: it moves the settled mark, or it reports a piece.
 type Step = settle(PieceNumber) | report(PieceNumber, Fate)
 
-// Follows the README's way to change route. `sent` pieces are sent by the last of the steps.
-fn change_route(edit tuner: Tuner, changed_at: PieceNumber, sent: PieceNumber, steps: [Step]) {
+// Follows the README's way to change route. Pieces from `first_new` to `end` go by the new one.
+fn change_route(edit tuner: Tuner, first_new: PieceNumber, end: PieceNumber, steps: [Step]) {
+  var sent = first_new
+
+  // The route has changed, and the next piece is the first on the new one.
+  changed_at = sent
   var watched: PieceNumber? = none
   tuner.set_memory(1)
+
+  sent = end
   tuner.set_marks(sent, 0)
   for step in steps {
     match step {
       :settle(settled) => tuner.set_marks(sent, settled)
       :report(piece, fate) => {
         tuner.report(piece, fate)
+
+        // Later, after each report. After a span that's accepted, take its first piece.
         if watched is none and changed_at <= piece < sent { watched = piece }
         if watched is some(first) and tuner.fate_of(first) is none { tuner.set_memory(300_000) }
       }
