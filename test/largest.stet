@@ -1,5 +1,5 @@
 // Runs the built package on a wide choice of plans and a long history.
-import redundancy { Channel, Limits, Plan, Planner, Tuner }
+import redundancy { Channel, Limits, Plan, Planner, Replay, Tuner }
 
 const wide = Limits {
   block_sizes: List.filled_by(255, at => at + 1),
@@ -58,14 +58,19 @@ const readme_limits = Limits {
   piece_interval: 1ms,
 }
 
-// The outage ruins plans that the fit calls adequate, so most of them have to be replayed.
-fn check_advice_on_300_000_reports() {
-  var tuner = Tuner(readme_limits, 0.001, memory: 300_000)
+// The outage ruins plans that the fit calls adequate, so many of them have to be replayed.
+fn tuner_with_an_outage(limits: Limits) -> Tuner {
+  var tuner = Tuner(limits, 0.001, memory: 300_000)
   for piece in 0..300_000 {
     is_lost = piece % 100 == 99 or 5_000 <= piece < 5_400
     tuner.report(piece, if is_lost { :lost } else { :arrived })
   }
 
+  tuner
+}
+
+fn check_advice_on_300_000_reports() {
+  tuner = tuner_with_an_outage(readme_limits)
   start = Clock.monotonic()
   advice = tuner.advise_checked()
   longest = Plan { block_size: 65_535, repair_count: 65_535, depth: 1 }
@@ -94,6 +99,20 @@ fn check_two_million_plans() {
   if time >= 10s { panic("checked advice took {time}") }
 }
 
+fn check_two_million_plans_on_300_000_reports() {
+  tuner = tuner_with_an_outage(wide)
+  start = Clock.monotonic()
+  advice = tuner.advise_checked()
+  time = Clock.monotonic() - start
+  :provisional(cheapest) = advice else panic("the checked advice is {advice}")
+  if cheapest.plan != (Plan { block_size: 255, repair_count: 10, depth: 57 })
+      or cheapest.replay != (Replay { survived: 284_952, failed: 0, undecided: 0 }) {
+    panic("the checked advice is {advice}")
+  }
+
+  if time >= 15s { panic("checked advice on 300,000 reports took {time}") }
+}
+
 // Another 300,000 reports are waiting, and settle into the room that's made for them.
 fn change_the_memory_of_300_000_reports() {
   var tuner = Tuner(readme_limits, 0.001, memory: 300_000)
@@ -117,5 +136,6 @@ fn main() {
   settle_two_million_reports()
   check_advice_on_300_000_reports()
   check_two_million_plans()
+  check_two_million_plans_on_300_000_reports()
   change_the_memory_of_300_000_reports()
 }
