@@ -55,6 +55,9 @@ fn choose(ratings: [Rating], record: [Report], target: Chance) -> CheckedRating 
   claim is_checked(result, ratings, record)
   claim every other in ratings { is_no_worse(by_risk(result), at_risk(other, record), target) }
 
+  // A replay is slow, so no plan gets one if its rating alone would lose to the answer.
+  claim every check(rating, _) returned _ { is_no_worse(rating, by_risk(result), target) }
+
   var best = check(ratings[0], record)
   for at, rating in ratings {
     invariant is_checked(best, ratings, record)
