@@ -58,17 +58,42 @@ fn choose(ratings: [Rating], record: [Report], target: Chance) -> CheckedRating 
   // A replay is slow, so no plan gets one if its rating alone would lose to the answer.
   claim every check(rating, _) returned _ { is_no_worse(rating, by_risk(result), target) }
 
-  var best = check(ratings[0], record)
-  for at, rating in ratings {
+  // A replay can only add to a plan's risk, so the plans are tried from the best rating down, until
+  // one loses without it. That's usually soon, and a heap saves sorting the millions that follow.
+  var best = check(best_rated(ratings, target), record)
+  rivals = ratings.filter(rating => is_better(rating, by_risk(best), target))
+  prove is_strict_weak_order(rivals, (a, b) => is_better(a, b, target))
+  var untried = Heap.of(rivals, (a, b) => is_better(a, b, target))
+  while untried.pop((a, b) => is_better(a, b, target)) is some(rating) {
     invariant is_checked(best, ratings, record)
-    invariant every other in ratings[..at] {
-      is_no_worse(by_risk(best), at_risk(other, record), target)
+    invariant is_heap(untried.items(), (a, b) => is_better(a, b, target))
+    invariant is_strict_weak_order(untried.items(), (a, b) => is_better(a, b, target))
+    invariant every other in untried.items() { ratings.has(other) }
+    invariant every other in ratings {
+      untried.items().has(other) or is_no_worse(by_risk(best), at_risk(other, record), target)
     }
 
-    // A replay can only add to a plan's risk, so one that loses without it needn't be replayed.
-    if not is_better(rating, by_risk(best), target) { continue }
+    invariant every check(tried, _) returned _ {
+      is_no_worse(tried, by_risk(best), target)
+        and every other in untried.items() { is_no_worse(tried, other, target) }
+    }
+
+    if not is_better(rating, by_risk(best), target) { break }
     checked = check(rating, record)
     if is_better(by_risk(checked), by_risk(best), target) { best = checked }
+  }
+
+  best
+}
+
+fn best_rated(ratings: [Rating], target: Chance) -> Rating {
+  proved require ratings.size > 0
+
+  claim ratings.has(result) and every other in ratings { is_no_worse(result, other, target) }
+
+  var best = ratings[0]
+  for rating in ratings {
+    if is_better(rating, best, target) { best = rating }
   }
 
   best
