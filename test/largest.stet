@@ -1,5 +1,5 @@
 // Runs the built package on a wide choice of plans and a long history.
-import redundancy { Channel, Limits, Plan, Planner, Replay, Tuner }
+import redundancy { Channel, Limits, Plan, Planner, Replay, Tally, Tuner }
 
 const wide = Limits {
   block_sizes: List.filled_by(255, at => at + 1),
@@ -47,6 +47,19 @@ fn settle_two_million_reports() {
   if tuner.tally().lost != 50_000 { panic("the tally is {tuner.tally()}") }
   tuner.set_marks(Int.max_value(), Int.max_value())
   if tuner.tally().lost != 1_000_000 { panic("the last tally is {tuner.tally()}") }
+}
+
+// The span's arrivals are the multiples of `spacing` below `end`.
+fn settle_a_vast_span(spacing: Int, end: Int, expected: Tally) {
+  var tuner = Tuner(readme_limits, 0.001)
+  arrived = List.filled_by(end / spacing, at => at * spacing)
+  start = Clock.monotonic()
+  tuner.set_marks(4_000_000_000, 0)
+  tuner.report_span(0, 3_999_999_999, arrived)
+  tuner.set_marks(4_000_000_000, 4_000_000_000)
+  time = Clock.monotonic() - start
+  if tuner.tally() != expected { panic("the tally is {tuner.tally()}") }
+  if time >= 1s { panic("reporting and settling a vast span took {time}") }
 }
 
 const readme_limits = Limits {
@@ -134,6 +147,8 @@ fn main() {
   choose_among_two_million_plans()
   learn_from_a_million_reports()
   settle_two_million_reports()
+  settle_a_vast_span(100_000, 2_000_000_000, Tally { arrived: 0, lost: 10_000 })
+  settle_a_vast_span(10_000, 4_000_000_000, Tally { arrived: 1, lost: 9_999 })
   check_advice_on_300_000_reports()
   check_two_million_plans()
   check_two_million_plans_on_300_000_reports()
