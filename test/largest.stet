@@ -1,4 +1,5 @@
 // Runs the built package on a wide choice of plans and a long history.
+import random
 import redundancy { Channel, Limits, Plan, Planner, Replay, Tally, Tuner }
 
 const wide = Limits {
@@ -60,6 +61,33 @@ fn settle_a_vast_span(spacing: Int, end: Int, expected: Tally) {
   time = Clock.monotonic() - start
   if tuner.tally() != expected { panic("the tally is {tuner.tally()}") }
   if time >= 1s { panic("reporting and settling a vast span took {time}") }
+}
+
+// However many pieces are waiting, settling them should cost no more than a look at each report and
+// filling the memory. A tuner without marks gets the spans newest first, which is quick too.
+fn settle_drawn_spans(seed: Int) {
+  var rng = random.new(seed), spans = List<(Int, Int, List<Int>)>(), sent = 0
+  memory = [1, 1_000, 10_000, 100_000][seed % 4]
+  longest = [1, memory / 3 + 1, memory, 1_000_000_000][seed / 4 % 4]
+  for _ in 0..20_000 {
+    (first, size) = (sent + rng.below(2) * rng.below(longest), 1 + rng.below(longest))
+    sent = first + size
+    spans.push((first, sent - 1, List.filled_by(rng.below(3), _ => first + rng.below(size))))
+  }
+
+  var tuner = Tuner(readme_limits, 0.001, memory: memory), unmarked = copy tuner
+  tuner.set_marks(sent, 0)
+  for (first, last, arrived) in spans { tuner.report_span(first, last, arrived) }
+  for (first, last, arrived) in reverse spans { unmarked.report_span(first, last, arrived) }
+
+  start = Clock.monotonic()
+  for settled in [rng.below(sent), sent] { tuner.set_marks(sent, settled) }
+  time = Clock.monotonic() - start
+  if tuner.tally() != unmarked.tally() or tuner.channel() != unmarked.channel() {
+    panic("with seed {seed}, the tally is {tuner.tally()}")
+  }
+
+  if time >= 1s { panic("with seed {seed}, settling took {time}") }
 }
 
 const readme_limits = Limits {
@@ -147,6 +175,7 @@ fn main() {
   choose_among_two_million_plans()
   learn_from_a_million_reports()
   settle_two_million_reports()
+  for seed in 0..32 { settle_drawn_spans(seed) }
   settle_a_vast_span(100_000, 2_000_000_000, Tally { arrived: 0, lost: 10_000 })
   settle_a_vast_span(10_000, 4_000_000_000, Tally { arrived: 1, lost: 9_999 })
   check_advice_on_300_000_reports()
