@@ -102,7 +102,7 @@ demo/main.stet is a whole sender on a simulated link whose losses change. It the
 
 With the default memory and a few hundred plans, a report takes under 0.1 µs and `advise` about 0.2 ms, or 20 ms if the gaps between reports are all different. With two million plans, `advise` takes about 0.1 s, and the longest block (65,535 + 65,535) takes about 7 s to rate. Only the plans that fit the limits cost time, so the lists can be long. `sending_order` takes 16 bytes for each piece in the group.
 
-**Waiting reports cost memory** on top of `memory`, with no limit but the gap between your marks, so they pile up if the settled mark stops. Each takes about 30 bytes, and up to about twice that. In a span, each arrival costs that much, and so does each unbroken run of losses, however long. A report that waits takes about 0.3 µs in all, or 2 µs if ten million are waiting and they come in no order.
+**Waiting reports cost memory** on top of `memory`, with no limit but the gap between your marks, so they pile up if the settled mark stops. Each takes about 30 bytes, and up to about twice that. In a span, each arrival costs that much, and so does each unbroken run of losses, however long. A report that waits takes about 0.3 µs in all, or 2 µs if ten million are waiting and they come in no order. Moving the settled mark takes time for each arrival and each run of losses that it passes, and at worst to fill the memory three times, however many pieces they cover.
 
 ## Replay and checked advice
 The **record** is the reports that the tuner learns from, so it has none that are waiting or forgotten. A **trial** is one block laid on it: data + repair pieces, `depth` apart. One starts at each piece of the record, unless it would end above the highest. A trial *survived* if at least as many of its pieces are known to have arrived as the plan has data pieces, and *failed* if more are known to be lost than it has repair pieces. Otherwise it's *undecided*. A **hole** is a run of 8 or more unreported pieces between two reports of the record, as when an outage takes your feedback down too.
@@ -221,4 +221,4 @@ No index or integer arithmetic can fail.
 - That the fit's shortcut across long gaps changes no digit.
 - That replay and checked advice are quick, with 300,000 reports, the longest blocks or two million plans.
 - That a change of memory is quick with 300,000 reports.
-- That a vast span is quick and small, whether or not it waits.
+- That a vast span is quick and small, whether or not it waits, and that settling many long runs of losses is quick.

@@ -240,9 +240,22 @@ pub fn History.set_marks(edit self, sent: PieceNumber, settled: PieceNumber) fai
   before = @marks else Marks { sent: 0, settled: 0 }
   after = Marks { sent: max(sent, before.sent), settled: max(settled, before.settled) }
   @marks = Marks { ..after, settled: before.settled }
+
+  // A run is settled a piece at a time, so those that would only be pushed out are dropped first.
+  // More than the capacity is left, so the floor still ends where settling them all would leave it.
+  has_surplus = after.settled - before.settled > @capacity
+  start = if has_surplus { @waiting.drop_surplus(@capacity, after.settled) } else { 0 }
+  spec trimmed = self
   while @settle_run(after) {
-    invariant @has_heard_all_of(old self) and @keeps_fates_of(old self)
+    invariant @has_heard_all_of(trimmed) and @keeps_fates_of(trimmed)
+    invariant @only_forgets_when_full(trimmed, 0, -1)
     decreases after.settled - (@marks else after).settled
+  }
+
+  prove start <= @floor by {
+    if start > @floor {
+      no_more_are_kept_than_fit(self, (old @waiting).pieces_between(start, after.settled))
+    }
   }
 }
 
@@ -549,6 +562,17 @@ proof fn earlier_pieces_are_too_old(history: History, start: PieceNumber, last: 
     kept = history.fates.entries().map(entry => Int(entry.key))
     pigeonhole(run, piece => piece, kept)
   }
+}
+
+proof fn no_more_are_kept_than_fit(history: History, pieces: [Int]) {
+  require pieces.all_distinct(piece => piece)
+  require every piece in pieces {
+    PieceNumber.of(piece) is some(number) and history.fates.has(number)
+  }
+
+  claim pieces.size <= history.capacity
+
+  pigeonhole(pieces, piece => piece, history.fates.entries().map(entry => Int(entry.key)))
 }
 
 // Whether each report that `other` learns from is one that this learns from too, or has let go. The

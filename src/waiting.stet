@@ -155,6 +155,56 @@ pub fn Waiting.pop_below(edit self, mark: PieceNumber) -> Run? {
   Run { ..lowest, last: min(lowest.last, mark - 1) }
 }
 
+// Drops the lowest runs, but leaves more than `count` pieces between them and the mark. Returns the
+// piece that all the dropped ones were below.
+pub fn Waiting.drop_surplus(edit self, count: Int, mark: PieceNumber) -> PieceNumber {
+  proved require count >= 0
+
+  claim result == 0 or (result < mark and (old self).pieces_between(result, mark).size > count)
+  claim every piece: PieceNumber {
+    @fate_of(piece) == if piece < result { none } else { (old self).fate_of(piece) }
+  }
+
+  start = @start_of_highest(count, mark)
+  while @pop_below(start) is not none {
+    invariant every piece: PieceNumber {
+      @fate_of(piece) == (old self).fate_of(piece) or (@fate_of(piece) is none and piece < start)
+    }
+  }
+
+  start
+}
+
+// Returns the start of a run that leaves more than `count` pieces from there to the mark, or
+// else 0.
+fn Waiting.start_of_highest(self, count: Int, mark: PieceNumber) -> PieceNumber {
+  proved require count >= 0
+
+  claim result == 0 or (result < mark and @pieces_between(result, mark).size > count)
+
+  var start = mark, room = count
+  while @run_before(start) is some(run) {
+    invariant start <= mark and room >= 0 and @pieces_between(start, mark).size >= count - room
+    decreases start
+
+    prove every piece in run.first..=run.last { @has_run_over(piece, run.fate) }
+    prove range_list(run.first, mark)
+      == range_list(run.first, run.last + 1)
+        + range_list(run.last + 1, start)
+        + range_list(start, mark)
+    prove @pieces_between(run.first, run.last + 1).size == run.last - run.first + 1
+    prove @pieces_between(run.first, mark).size
+      >= run.last - run.first + 1 + @pieces_between(start, mark).size
+
+    size = run.last - run.first + 1
+    if size > room { return run.first }
+    start = run.first
+    room -= size
+  }
+
+  0
+}
+
 // Only `put` and `remove` edit the map, so the other proofs can speak of fates alone.
 fn Waiting.put(edit self, run: Run) {
   proved require every piece: PieceNumber {
@@ -251,6 +301,20 @@ fn Waiting.run_from(self, piece: PieceNumber) -> Run? {
 
   var later = @runs.iter().at_least(piece)
   (try later.next()).value
+}
+
+// Returns the highest run that ends below this piece.
+fn Waiting.run_before(self, piece: PieceNumber) -> Run? {
+  claim if result is some(run) { run.last < piece and @runs.get(run.last) == run }
+
+  var earlier = @runs.iter().less_than(piece).descending()
+  (try earlier.next()).value
+}
+
+// The pieces that have a fate, from `start` up to but not including `end`.
+pub spec fn Waiting.pieces_between(self, start: PieceNumber, end: Int) -> [Int] {
+  range_list(start, end)
+    .filter(piece => PieceNumber.of(piece) is some(number) and @fate_of(number) is not none)
 }
 
 spec fn Waiting.has_run_over(self, piece: PieceNumber, fate: Fate) -> Bool {
