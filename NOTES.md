@@ -1,7 +1,7 @@
 # Notes
 
 ## Open questions
-- **May a raised memory go on refusing reports from among the forgotten ones?** The ticket has settled reports fill the new room "in any order", but a repeat of a forgotten report would then count again, against rule 5. So a piece stays too old if it's at or below the highest one that was forgotten or answered `:too_old`. That also refuses the first report of a piece in a gap down there. To tell it from a repeat, every tuner would have to list its forgotten pieces for good, and so grow without limit on a record with gaps.
+None.
 
 ## Rules that must always hold
 1. No plan exceeds my overhead or delay limit, or has a block size, repair count or depth that I didn't permit.
@@ -38,7 +38,7 @@
 - A number that's listed twice in the limits counts once.
 - A target of 0 is unreachable on a channel that loses anything, as every fitted one does, since failure chances are overstated by up to 1e-250 to keep them from rounding to 0.
 - Once the memory is full, a report for a piece below all those that are kept is answered `:too_old`, and isn't counted.
-- So is a report at or below the highest piece that was forgotten or too old, even if the memory has since been raised. Any other settled report is kept while there's room, in any order.
+- So is a report at or below the highest piece that was forgotten or too old, even if the memory has since been raised, and even if it's the first report of its piece. Any other settled report is kept while there's room, in any order.
 - A report that's too old still counts as accepted. So it's too old for good, as it would be if it had come sooner and been forgotten.
 - A span that runs backward, or lists an arrival outside itself, is refused and changes nothing.
 - Marks are refused, and change nothing, if the settled mark that's given is above the sent mark that's given, or if the tuner has reports and has never had marks. If both apply, the first is the reason.
