@@ -161,6 +161,8 @@ proof fn a_lane_holds_a_trial(record: [Report], plan: Plan, at: Int, end: Int, f
 
   last = start + (size - 1) * plan.depth
   a_stretch_of_a_lane(record, start, plan.depth, size - 1, fate)
+
+  // The record is counted in three parts.
   prove record == record[..at] + record[at..end] + record[end..]
 
   // None of the trial's pieces comes before the window, or after it.
@@ -193,6 +195,7 @@ proof fn a_stretch_of_a_lane(record: [Report], start: Int, depth: Depth, steps: 
         == (is_between(report.piece, start, last - depth, depth) or report.piece == last)
     }
 
+    // So one more step along the lane adds just the report of its last piece.
     prove count_between(record, start, last, depth, fate)
       == count_between(record, start, last - depth, depth, fate)
         + record.count(report => report.piece == last and report.fate == fate)
