@@ -136,7 +136,7 @@ changed_at = sent
 var watched: PieceNumber? = none
 tuner.set_memory(1)
 
-// Later, after each report. After a span that's accepted, take its first piece.
+// Later, after each report. For a span that's accepted, take its first piece on the new route.
 if watched is none and changed_at <= piece < sent { watched = piece }
 if watched is some(first) and tuner.fate_of(first) is none { tuner.set_memory(300_000) }
 ```

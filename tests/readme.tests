@@ -134,8 +134,11 @@ test "a piece counts as arrived just if it came in time, whenever the sender hea
   }
 }
 
-// What a sender does next: it moves the settled mark, or it reports a piece.
-type Step = settle(PieceNumber) | report(PieceNumber, Fate)
+// What a sender does next: it moves the settled mark, or it reports a piece or a span.
+type Step =
+  | settle(PieceNumber)
+  | report(PieceNumber, Fate)
+  | span(PieceNumber, PieceNumber, List<Int>)
 
 // Follows the README's way to change route. Pieces from `first_new` to `end` go by the new one.
 fn change_route(edit tuner: Tuner, first_new: PieceNumber, end: PieceNumber, steps: [Step]) {
@@ -149,27 +152,46 @@ fn change_route(edit tuner: Tuner, first_new: PieceNumber, end: PieceNumber, ste
   sent = end
   tuner.set_marks(sent, 0)
   for step in steps {
-    match step {
-      :settle(settled) => tuner.set_marks(sent, settled)
-      :report(piece, fate) => {
-        tuner.report(piece, fate)
-
-        // Later, after each report. After a span that's accepted, take its first piece.
-        if watched is none and changed_at <= piece < sent { watched = piece }
-        if watched is some(first) and tuner.fate_of(first) is none { tuner.set_memory(300_000) }
+    piece = match step {
+      :settle(settled) => {
+        tuner.set_marks(sent, settled)
+        continue
+      }
+      :report(reported, fate) => {
+        tuner.report(reported, fate)
+        reported
+      }
+      :span(lowest, highest, arrived) => {
+        tuner.report_span(lowest, highest, arrived)
+        min(max(lowest, changed_at), highest)
       }
     }
+
+    // Later, after each report. For a span that's accepted, take its first piece on the new route.
+    if watched is none and changed_at <= piece < sent { watched = piece }
+    if watched is some(first) and tuner.fate_of(first) is none { tuner.set_memory(300_000) }
   }
 }
 
 type Order = report_first | settle_first
 
 // The new route's first `count` pieces, in batches of 1,000.
-fn batches(count: Size, order: Order, fate_of: fn(PieceNumber) -> Fate) -> List<Step> {
+fn batches(
+  count: Size,
+  order: Order,
+  in_spans: Bool,
+  fate_of: fn(PieceNumber) -> Fate,
+) -> List<Step> {
   var steps = List<Step>()
   for first in 300_000..300_000 + count by 1_000 {
     if order is :settle_first { steps.push(:settle(first + 1_000)) }
-    for piece in first..first + 1_000 { steps.push(:report(piece, fate_of(piece))) }
+    pieces = List.filled_by(1_000, at => first + at)
+    if in_spans {
+      steps.push(:span(first, first + 999, pieces.filter(piece => fate_of(piece) is :arrived)))
+    } else {
+      for piece in pieces { steps.push(:report(piece, fate_of(piece))) }
+    }
+
     if order is :report_first { steps.push(:settle(first + 1_000)) }
   }
 
@@ -185,21 +207,26 @@ test "a change to a worse route isn't advised on the old route's reports" {
   change_route(edit unreported, 300_000, 310_000, [])
   expect summary(unreported) == "unmeasured: 32+16 at depth 4"
 
-  change_route(edit tuner, 300_000, 310_000, batches(10_000, each(Order.all), readme_fate))
+  change_route(
+    edit tuner,
+    300_000,
+    310_000,
+    batches(10_000, each(Order.all), each(false, true), readme_fate),
+  )
   expect summary(tuner).starts_with("provisional: 32+8 at depth 4,")
 }
 
 test "a change to a better route ends at that route's plan, in either order" {
-  // If it's reported first, the first batch settles while the memory is 1, which leaves less to go
-  // by.
-  order = each(Order.all)
+  // A first batch that settles all at once does so while the memory is 1, and leaves less to go by.
+  (order, in_spans) = (each(Order.all), each(false, true))
+  first_depth = if order is :report_first or in_spans { 4 } else { 2 }
   (count, expected) = each(
-    (10_000, "provisional: 32+1 at depth {if order is :report_first { 4 } else { 2 }},"),
+    (10_000, "provisional: 32+1 at depth {first_depth},"),
     (70_000, "confirmed: 32+1 at depth 1,"),
     (100_000, "confirmed: 32+1 at depth 1,"),
   )
   var tuner = tuner_on_readme_link()
-  steps = batches(count, order, piece => lost_if(piece % 1_000 == 999))
+  steps = batches(count, order, in_spans, piece => lost_if(piece % 1_000 == 999))
   change_route(edit tuner, 300_000, 400_000, steps)
   expect summary(tuner).starts_with(expected)
 }
@@ -232,7 +259,8 @@ test "an old route that ended in silence leaves no hole" {
   var tuner = Tuner(readme_limits, 0.001, memory: 300_000)
   tuner.set_marks(300_000, 290_000)
   for piece in 0..295_000 { tuner.report(piece, readme_fate(piece)) }
-  steps = batches(100_000, each(Order.all), piece => lost_if(piece % 1_000 == 999))
+  steps =
+    batches(100_000, each(Order.all), each(false, true), piece => lost_if(piece % 1_000 == 999))
   change_route(edit tuner, 300_000, 400_000, steps)
   expect summary(tuner).starts_with("confirmed: 32+1 at depth 1,")
 }
