@@ -243,8 +243,9 @@ pub fn History.set_marks(edit self, sent: PieceNumber, settled: PieceNumber) fai
 
   // A run is settled a piece at a time, so those that would only be pushed out are dropped first.
   // More than the capacity is left, so the floor still ends where settling them all would leave it.
-  has_surplus = after.settled - before.settled > @capacity
-  start = if has_surplus { @waiting.drop_surplus(@capacity, after.settled) } else { 0 }
+  // On a move of up to twice the capacity, finding them would cost more than it saves.
+  is_long_move = (after.settled - before.settled) / 2 > @capacity
+  start = if is_long_move { @waiting.drop_surplus(@capacity, after.settled) } else { 0 }
   spec trimmed = self
   while @settle_run(after) {
     invariant @has_heard_all_of(trimmed) and @keeps_fates_of(trimmed)

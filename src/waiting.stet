@@ -175,8 +175,8 @@ pub fn Waiting.drop_surplus(edit self, count: Int, mark: PieceNumber) -> PieceNu
   start
 }
 
-// Returns the start of a run that leaves more than `count` pieces from there to the mark, or
-// else 0.
+// Walks down from the mark until it has passed more than `count` pieces, and returns the start of
+// the run that it's in. Returns 0 if the runs below the mark don't have that many.
 fn Waiting.start_of_highest(self, count: Int, mark: PieceNumber) -> PieceNumber {
   proved require count >= 0
 
