@@ -124,8 +124,8 @@ The first three have the `plan`, its `failure_chance`, its `risk` and its `repla
 - **A provisional plan may not have been tried at all.** One that's longer than the record has no trials, and on a sparse record nearly all are undecided. Its risk then rests on the fit.
 - **The default memory is seldom enough to confirm a plan.** A record with no gaps needs (pieces in a group) / target + (data + repair − 1) × depth reports. At a target of 0.001, that's 160,156 for 32+8 at depth 4, and 300,000 is enough for any plan in the example. The default of 10,000 can't confirm a group of more than 10 pieces at that target. Holes, and gaps that leave trials undecided, can keep a plan provisional at any length. A longer memory also follows a change more slowly, unless you lower it for a while.
 - **Memory:** a kept report takes about 11 bytes if they come in order, so 300,000 take about 3 MB. While either call runs, it takes 16 more for each report, and 16 for each level of the plan's depth.
-- **Time:** a replay takes 10 to 25 ns for each report in the record, or about 4 ms for 300,000, whatever the gaps or the block's length. Checked advice costs an `advise`, and a replay of each plan whose rating alone would beat the answer. With the example's limits that's 0.2 to 1.5 ms for 10,000 reports, and 6 to 70 ms for 300,000, so don't ask before every group. If the gaps between 300,000 reports are all different, the fit takes it to about 0.6 s. With two million plans it takes 0.1 to 0.5 s on most records, and took 5 s on 300,000 reports with a run of 400 losses.
-- **It can be slow if no plan meets the target, or only a dear one,** since nearly every plan that the fit favors is then replayed. With 16,270 plans and 300,000 reports, it took 36 s to find a dear plan, and 45 s to find that none would do.
+- **Time:** a replay takes 10 to 25 ns for each report in the record, or about 4 ms for 300,000, whatever the gaps or the block's length. Checked advice costs an `advise`, and a replay of each plan whose rating alone would beat the answer. With the example's limits that's 0.2 to 1.5 ms for 10,000 reports, and 6 to 70 ms for 300,000, so don't ask before every group. If the gaps between 300,000 reports are all different, the fit takes it to about 0.6 s. With two million plans it takes 0.07 to 0.5 s on most records, and took 5 s on 300,000 reports with a run of 400 losses.
+- **It can be slow if no plan meets the target, or only a dear one,** since nearly every plan that the fit favors is then replayed. With 16,270 plans and 300,000 reports, it took 36 s to find a dear plan, and 45 s to find that none would do. With two million plans and a run of 2,000 losses in those reports, it took 5.5 minutes. At worst every plan is replayed, which at nearly 3 ms each would take about an hour and a half.
 
 ## Following a change of route
 Set the memory to 1 when the route changes. Raise it again once the tuner has forgotten a piece of the new route that you reported, since every piece of the old route is then too old for good.
@@ -167,7 +167,7 @@ The proofs about advice go by the fitted channel and the calculated failure chan
 - On a measured channel, checked advice is unreachable exactly when no permitted plan's risk meets the target, and then gives the plan with the least risk.
 - Ties are broken as in `advise`, with risk in place of failure chance. The chance, risk and counts that come with a plan are its own.
 - The chosen plan is called confirmed exactly when the record bears it out, holes included, as the table of checked advice says. That leaves out any silence above the record's highest piece or below its lowest. A gap of 7 pieces or fewer counts only through the trials that it leaves undecided.
-- Checked advice replays no plan whose rating alone would lose to the plan that it gives.
+- Checked advice works out the risk of no plan whose rating alone would lose to the plan that it gives. How long the others take is only tested.
 - Checked advice is unmeasured exactly when `advise` is, and then gives the same plan.
 
 **Blocks**
@@ -219,6 +219,6 @@ No index or integer arithmetic can fail.
 - That the example's way of reporting counts a piece as arrived just if it came in time. The tuner itself never sees a time.
 - That the way to change route gives no advice on the old route's reports, in any order of reports and marks. The tests run this README's own lines of code.
 - That the fit's shortcut across long gaps changes no digit.
-- That replay and checked advice are quick, with 300,000 reports, the longest blocks or two million plans.
+- That replay and checked advice are quick, with 300,000 reports, the longest blocks or two million plans, and that those plans and reports together take under 15 s on a record with one short outage.
 - That a change of memory is quick with 300,000 reports.
 - That a vast span is quick and small, whether or not it waits, and that settling many long runs of losses is quick.
