@@ -162,12 +162,45 @@ test "finishing a block says whether it was under way" {
   expect not tuner.finish_block(1)
 }
 
+test "a copy of a tuner gives out the same block numbers, and keeps its own plans" {
+  var tuner = Tuner(readme_limits, 0.001)
+  _ = tuner.start_group(Plan { block_size: 8, repair_count: 1, depth: 2 })
+  var other = copy tuner
+  bare = Plan { block_size: 8, repair_count: 0, depth: 1 }
+  repaired = Plan { block_size: 16, repair_count: 2, depth: 1 }
+  expect tuner.start_group(bare).blocks() == [2]
+  expect other.start_group(repaired).blocks() == [2]
+  expect tuner.plan_of(2) == bare and other.plan_of(2) == repaired
+}
+
 test "no block starts with a plan that's outside the limits" {
   var tuner = Tuner(Limits { ..limits, max_delay: 100ms }, 0.001)
   (block_size, repair_count, depth) = each((4, 3, 1), (16, 0, 8), (5, 0, 1))
   plan = Plan { block_size, repair_count, depth }
   expect tuner.start_group(plan) fails NotPermitted { plan: refused } and refused == plan
   expect tuner.plan_of(0) is none
+}
+
+test "each refusal says what was wrong" {
+  expect Tuner(Limits { ..readme_limits, max_delay: 7ms }, 0.001) fails refusal
+    and "{refusal}" == "no permitted plan fits within the overhead and delay limits"
+
+  var tuner = Tuner(readme_limits, 0.001), unmarked = copy tuner
+  expect tuner.start_group(Plan { block_size: 32, repair_count: 8, depth: 8 }) fails refusal
+    and "{refusal}" == "the limits don't permit the plan 32+8 at depth 8"
+  expect tuner.set_marks(5, 10) fails refusal
+    and "{refusal}" == "the settled mark is above the sent mark"
+
+  unmarked.report(0, :arrived)
+  expect unmarked.set_marks(10, 5) fails refusal
+    and "{refusal}" == "the first marks have to come before the first report"
+
+  tuner.set_marks(10, 0)
+  expect tuner.report_span(5, 4, []) fails refusal
+    and "{refusal}" == "the span's last piece comes before its first"
+  expect tuner.report_span(0, 4, [7]) fails refusal and "{refusal}" == "piece 7 isn't in the span"
+  expect tuner.report_span(0, 10, []) fails refusal
+    and "{refusal}" == "the span's last piece hasn't been sent"
 }
 
 test "a failure chance allows for the plan's depth" {

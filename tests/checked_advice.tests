@@ -117,6 +117,18 @@ test "nothing outside the record is a hole" {
   expect summary(tuner) == "confirmed: 8+0 at depth 1, (9993, 0, 0)"
 }
 
+test "a silence becomes a hole only once a later report is settled" {
+  var tuner = Tuner(readme_limits, 0.001)
+  tuner.set_marks(30_000, 10_000)
+  for piece in 0..10_000 { tuner.report(piece, :arrived) }
+  tuner.report(20_000, :arrived)
+  expect summary(tuner) == "confirmed: 8+0 at depth 1, (9993, 0, 0)"
+  tuner.set_marks(30_000, 20_000)
+  expect summary(tuner) == "confirmed: 8+0 at depth 1, (9993, 0, 0)"
+  tuner.set_marks(30_000, 20_001)
+  expect summary(tuner) == "provisional: 8+0 at depth 1, (9992, 0, 7)"
+}
+
 test "a plan with no trials is never confirmed, even for the easiest target" {
   var tuner = Tuner(readme_limits, 1.0)
   tuner.report_span(0, 6, [])
@@ -130,6 +142,30 @@ test "a share of failed trials that equals the target meets it" {
   for piece in 0..1_002 { tuner.report(piece, lost_if(piece % 100 is 50 | 52)) }
   expect tuner.advise() is :adequate(_)
   expect summary(tuner) == "{verdict}: 2+1 at depth 1, (990, 10, 0)"
+}
+
+test "a target of 0 is unreachable even on a clean record, in both kinds of advice" {
+  var tuner = Tuner(readme_limits, 0.0)
+  for piece in 0..10_000 { tuner.report(piece, :arrived) }
+  expect tuner.advise() is :unreachable(closest) and closest.plan == plan_of(16, 8, 8)
+  expect summary(tuner) == "unreachable: 16+8 at depth 8, (9816, 0, 0)"
+}
+
+test "of two plans with the same overhead and delay, the one that fails in replay is passed over" {
+  limits = Limits {
+    ..readme_limits,
+    block_sizes: [4, 8],
+    repair_counts: [1, 2],
+    depths: [1, 2],
+    max_overhead_percent: 25,
+    max_delay: 10ms,
+  }
+
+  var tuner = Tuner(limits, 0.01)
+  for piece in 0..10_000 { tuner.report(piece, lost_if(piece % 200 is 196 | 198)) }
+  expect tuner.advise() is :adequate(weak) and weak.plan == plan_of(8, 1, 1)
+  expect summary(tuner) == "confirmed: 8+2 at depth 1, (9991, 0, 0)"
+  expect tuner.replay(plan_of(4, 1, 2)) == counts(9_795, 197, 0)
 }
 
 // Replays every plan slowly, and sorts them all.
