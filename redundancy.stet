@@ -8,10 +8,12 @@ import ./src/channel
 import ./src/checking { checked_plan, is_right_by_risk }
 import ./src/fitting { fit, has_loss_rate_of }
 import ./src/history { History }
+import ./src/marks
 import ./src/planner { advised_plan, is_right }
 import ./src/plans { is_permitted }
 import ./src/ratings
 import ./src/replay { is_replay_of }
+import ./src/reports
 
 must only panic explicitly
 
@@ -25,13 +27,13 @@ pub type Plan = plans.Plan
 pub type Limits = plans.Limits
 
 // What got through.
-pub type PieceNumber = history.PieceNumber
+pub type PieceNumber = reports.PieceNumber
 pub type Capacity = history.Capacity
 pub type Fate = channel.Fate
-pub type Receipt = history.Receipt
-pub type BadSpan = history.BadSpan
-pub type BadMarks = history.BadMarks
-pub type Tally = history.Tally
+pub type Receipt = reports.Receipt
+pub type BadSpan = reports.BadSpan
+pub type BadMarks = marks.BadMarks
+pub type Tally = reports.Tally
 pub type Replay = replay.Replay
 
 // What to send next.

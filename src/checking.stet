@@ -1,13 +1,13 @@
 // Chooses among the permitted plans by their risk, which goes by the record as well as the fit.
 
 import ./channel { Chance, Channel }
-import ./history { Report }
 import ./planner { Planner, costs_no_more, is_cheaper, is_right, is_safer }
 import ./plans { Plan, is_permitted }
 import ./ratings { Rating }
 import ./replay {
   Replay, count_failed, count_survived, count_trials, is_in_order, is_replay_of, replay,
 }
+import ./reports { Report }
 
 // A hole is a run of at least this many unreported pieces between two reports of the record. No
 // trial starts in one, so the trials alone would hide an outage of any length.

@@ -5,7 +5,8 @@
 // and a plan with no repair would meet every target.
 
 import ./channel { Chance, Channel, Fate }
-import ./history { History, Report }
+import ./history { History }
+import ./reports { Report }
 
 // The correlation is sought by its log-odds, to be as precise for long bursts as for short ones.
 // The scan goes from -20 to 20, which covers bursts of up to hundreds of millions of pieces.

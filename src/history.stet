@@ -3,60 +3,14 @@
 
 import sorted { SortedMap }
 import ./channel { Fate }
+import ./marks { BadMarks, Marks }
+import ./reports { BadSpan, PieceNumber, Receipt, Report, Tally }
 import ./waiting { Waiting }
 
-// Pieces are numbered in the order that they're sent on the channel.
-pub type PieceNumber = Int where it >= 0
 pub type Capacity = Int where it >= 1
 
 // Reports that are further apart than this say too little about how long a burst is.
 const widest_close_gap = 8
-
-// What became of a report.
-pub type Receipt =
-  | recorded
-  // The piece had been reported lost, and now counts as having arrived.
-  | corrected
-  // It was known already, or it says that a piece was lost which is known to have arrived.
-  | repeated
-  // The history is full of later pieces, or once was. This one may have been counted and
-  // forgotten, so it's left out.
-  | too_old
-  // The piece is at or above the sent mark, so the report counts as never made.
-  | not_sent
-
-pub type BadSpan = backward | arrival_outside(Int) | not_sent
-
-BadSpan is Shown {
-  fn text(self) -> Text {
-    match self {
-      :backward => "the span's last piece comes before its first"
-      :arrival_outside(piece) => "piece {piece} isn't in the span"
-      :not_sent => "the span's last piece hasn't been sent"
-    }
-  }
-}
-
-// All that's been sent is below `sent`, and no more news is expected of the pieces below `settled`.
-pub data Marks { sent: PieceNumber, settled: PieceNumber } where settled <= sent
-
-pub type BadMarks =
-  | settled_above_sent
-  // The reports that came before the first marks may be of pieces that were never sent.
-  | after_reports
-
-BadMarks is Shown {
-  fn text(self) -> Text {
-    match self {
-      :settled_above_sent => "the settled mark is above the sent mark"
-      :after_reports => "the first marks have to come before the first report"
-    }
-  }
-}
-
-pub data Report { piece: PieceNumber, fate: Fate }
-
-pub data Tally { arrived: Int, lost: Int }
 
 // The capacity counts reports and not a span of numbers, so one stray report from far ahead can't
 // push out all the others. A stray span could, which is what the sent mark is for.

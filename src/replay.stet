@@ -2,8 +2,8 @@
 // learns from.
 
 import ./channel { Fate }
-import ./history { Report, Tally }
 import ./plans { Depth, Plan }
+import ./reports { Report, Tally }
 
 // A trial is one block laid on the record. One starts at each piece of the record, unless it would
 // end above the highest.

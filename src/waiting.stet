@@ -5,7 +5,7 @@
 
 import sorted { SortedMap }
 import ./channel { Fate }
-import ./history { PieceNumber }
+import ./reports { PieceNumber }
 
 // One arrival, or the losses from `first` to `last` inclusive.
 pub data Run { first: PieceNumber, last: PieceNumber, fate: Fate }
