@@ -133,7 +133,7 @@ pub fn no_more_is_learned_from_than_the_memory_last_set(
 ) -> Tally {
   proved require leaves_the_memory(later)
 
-  claim result.arrived + result.lost <= memory and tuner.recorded().as_record().size <= memory
+  claim result.arrived + result.lost <= memory and tuner.history.as_record().size <= memory
 
   tuner.set_memory(memory)
   for call in later {
@@ -181,7 +181,7 @@ pub fn nothing_comes_back_from_before_a_forgotten_report(
 
   if tuner.fate_of(watched) is not none { return false }
   for call in later {
-    invariant watched < tuner.recorded().floor
+    invariant watched < tuner.history.floor
 
     make(edit tuner, call)
   }
@@ -199,31 +199,31 @@ pub fn only_the_settled_reports_matter(
   edit b: Tuner,
   b_calls: [Call],
 ) -> ProofOnly<Bool> {
-  proved require a.memory() == b.memory() and a.recorded().floor == b.recorded().floor
+  proved require a.memory() == b.memory() and a.history.floor == b.history.floor
   proved require leaves_the_memory(a_calls) and leaves_the_memory(b_calls)
 
   claim result
 
-  spec a_start = a.recorded()
-  spec b_start = b.recorded()
+  spec a_start = a.history
+  spec b_start = b.history
   a_accepted = make_all(edit a, a_calls)
   b_accepted = make_all(edit b, b_calls)
   spec say_the_same = every piece: PieceNumber {
     settled_fate(a, a_start, a_accepted, piece) == settled_fate(b, b_start, b_accepted, piece)
   }
 
-  prove if say_the_same { a.recorded().learns_as(b.recorded()) } by {
-    the_same_reports_are_kept(a.recorded(), b.recorded())
+  prove if say_the_same { a.history.learns_as(b.history) } by {
+    the_same_reports_are_kept(a.history, b.history)
   }
 
   has_same_tally = a.tally() == b.tally()
-  proof_only(not say_the_same or (has_same_tally and a.recorded().learns_as(b.recorded())))
+  proof_only(not say_the_same or (has_same_tally and a.history.learns_as(b.history)))
 }
 
 pub fn tuners_that_learn_alike_forget_alike(edit a: Tuner, edit b: Tuner, memory: Capacity) {
-  proved require a.recorded().learns_as(b.recorded())
+  proved require a.history.learns_as(b.history)
 
-  claim a.recorded().learns_as(b.recorded()) and a.memory() == b.memory()
+  claim a.history.learns_as(b.history) and a.memory() == b.memory()
 
   a.set_memory(memory)
   b.set_memory(memory)
@@ -233,11 +233,11 @@ pub fn tuners_that_learn_alike_forget_alike(edit a: Tuner, edit b: Tuner, memory
 fn make_all(edit tuner: Tuner, calls: [Call]) -> List<Call> {
   proved require leaves_the_memory(calls)
 
-  claim agrees(tuner.recorded(), (old tuner).recorded(), result)
+  claim agrees(tuner.history, (old tuner).history, result)
 
   var accepted = List<Call>()
   for call in calls {
-    invariant agrees(tuner.recorded(), (old tuner).recorded(), accepted)
+    invariant agrees(tuner.history, (old tuner).history, accepted)
 
     if make(edit tuner, call) { accepted.push(call) }
   }
@@ -248,7 +248,7 @@ fn make_all(edit tuner: Tuner, calls: [Call]) -> List<Call> {
 // Whether each piece from the floor up has the fate that these calls left it with. If the floor has
 // risen, the memory is full, and the piece just below it was reported.
 spec fn agrees(now: History, start: History, accepted: [Call]) -> Bool {
-  now.capacity == start.capacity
+  now.memory == start.memory
     and now.floor >= start.floor
     and (now.floor == start.floor
       or (now.is_full() and reported_fate(start, accepted, now.floor - 1) is not none))
@@ -264,7 +264,7 @@ spec fn reported_fate(start: History, calls: [Call], piece: PieceNumber) -> Fate
 }
 
 spec fn settled_fate(tuner: Tuner, start: History, accepted: [Call], piece: PieceNumber) -> Fate? {
-  if tuner.recorded().is_settled(piece) { reported_fate(start, accepted, piece) } else { none }
+  if tuner.history.is_settled(piece) { reported_fate(start, accepted, piece) } else { none }
 }
 
 // A caller who checks a rating gets the same answer.
@@ -315,12 +315,10 @@ pub proof fn advice_is_never_wrong_about_the_target(tuner: Tuner, plan: Plan) {
 // `lost` is what really happened: any pieces at all, so long as the record doesn't contradict it.
 pub proof fn a_decided_trial_is_never_wrong(tuner: Tuner, plan: Plan, start: Int, lost: [Int]) {
   require every piece: PieceNumber {
-    if tuner.recorded().learns_from(piece) {
-      lost.has(piece) == (tuner.fate_of(piece) == Fate.lost)
-    }
+    if tuner.history.learns_from(piece) { lost.has(piece) == (tuner.fate_of(piece) == Fate.lost) }
   }
 
-  spec record = tuner.recorded().as_record()
+  spec record = tuner.history.as_record()
   spec block = range_list(0, plan.block_size + plan.repair_count)
   spec losses = block.count(index => lost.has(start + index * plan.depth))
 
@@ -350,7 +348,7 @@ pub proof fn checked_advice_is_never_wrong_about_the_target(tuner: Tuner, plan: 
   if tuner.channel() returns some(fitted)
       and tuner.advise_checked() returns advice
       and failure_chance(fitted, plan) returns chance {
-    (ratings, record) = (tuner.planner.ratings(fitted), tuner.recorded().as_record())
+    (ratings, record) = (tuner.planner.ratings(fitted), tuner.history.as_record())
     rating = Rating { plan, failure_chance: chance }
     how_a_plan_bears_on_the_advice(advice, ratings, record, target, rating)
   }
@@ -358,7 +356,7 @@ pub proof fn checked_advice_is_never_wrong_about_the_target(tuner: Tuner, plan: 
 
 pub proof fn a_plan_is_confirmed_just_if_its_replay_bears_it_out(tuner: Tuner) {
   spec target = tuner.planner.target
-  spec in_holes = count_in_holes(tuner.recorded().as_record())
+  spec in_holes = count_in_holes(tuner.history.as_record())
 
   claim if tuner.advise_checked() returns advice
       and advice is :confirmed(chosen) | :provisional(chosen)

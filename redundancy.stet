@@ -28,7 +28,7 @@ pub type Limits = plans.Limits
 
 // What got through.
 pub type PieceNumber = reports.PieceNumber
-pub type Capacity = history.Capacity
+pub type Capacity = history.Memory  // The size of a tuner's memory.
 pub type Fate = channel.Fate
 pub type Receipt = reports.Receipt
 pub type BadSpan = reports.BadSpan
@@ -56,7 +56,11 @@ NotPermitted is Shown {
   fn text(self) -> Text { "the limits don't permit the plan {@plan}" }
 }
 
-pub type Tuner { pub readonly planner: Planner, history: History, under_way: Blocks }
+pub type Tuner {
+  pub readonly planner: Planner,
+  internal readonly history: History,
+  under_way: Blocks,
+}
   claim every block: Int {
     if @under_way.plan_of(block) is some(plan) { is_permitted(plan, @planner.limits) }
   }
@@ -94,7 +98,7 @@ pub fn Tuner.new(limits: Limits, target: Chance, memory: Capacity = 10_000) -> T
   claim if succeeds {
     result.planner.limits == limits
       and result.planner.target == target
-      and result.history.capacity == memory
+      and result.history.memory == memory
       and result.history.floor == 0
   }
 
@@ -106,7 +110,7 @@ pub fn Tuner.new(limits: Limits, target: Chance, memory: Capacity = 10_000) -> T
 }
 
 // Returns the most settled reports that the tuner will learn from.
-pub fn Tuner.memory(self) -> Capacity { @history.capacity }
+pub fn Tuner.memory(self) -> Capacity { @history.memory }
 
 // Lowering the memory forgets the lowest-numbered settled reports at once, until the rest fit.
 // Raising it makes room for more, though not at or below a piece that was forgotten or too old.
@@ -123,7 +127,7 @@ pub fn Tuner.set_memory(edit self, memory: Capacity) {
     @fate_of(piece) == if piece < @history.floor { none } else { (old self).fate_of(piece) }
   }
 
-  @history.set_capacity(memory)
+  @history.set_memory(memory)
 }
 
 // Says that all you've sent is below `sent`, and that you expect no more news of the pieces below
@@ -173,7 +177,7 @@ pub fn Tuner.report(edit self, piece: PieceNumber, fate: Fate) -> ignorable Rece
     other == piece or other < @history.floor or @fate_of(other) == (old self).fate_of(other)
   }
 
-  @history.record(piece, fate)
+  @history.report(piece, fate)
 }
 
 // Reports that of the pieces from `first` to `last` inclusive, those in `arrived` came in time to
@@ -191,7 +195,7 @@ pub fn Tuner.report_span(edit self, first: PieceNumber, last: PieceNumber, arriv
 
   claim @history.only_forgets_when_full(old @history, first, last)
 
-  @history.record_span(first, last, arrived)
+  @history.report_span(first, last, arrived)
 }
 
 // Returns none for a piece that hasn't been reported, or has been forgotten.
@@ -284,8 +288,6 @@ pub fn failure_chance(model: Channel, plan: Plan) -> Chance {
 }
 
 // The claims are written in terms of these definitions.
-
-internal spec fn Tuner.recorded(self) -> History { @history }
 
 pub spec fn Tuner.has_started(self, block: Int) -> Bool { block < @under_way.started }
 

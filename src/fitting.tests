@@ -7,7 +7,7 @@ fn fit_trace(trace: Str) -> Channel {
   var history = History(Int.max_value())
   for piece, mark in trace.bytes {
     if mark != '?' {
-      history.record(piece, if mark == 'x' { :lost } else { :arrived })
+      history.report(piece, if mark == 'x' { :lost } else { :arrived })
     }
   }
 
@@ -56,7 +56,7 @@ test "the fit finds a simulated channel, whichever pieces are reported" {
       :whole_batches => (piece / 50) % 2 == 0
     }
 
-    if is_reported { history.record(piece, fate) }
+    if is_reported { history.report(piece, fate) }
   }
 
   fitted = fit(history) else panic("there are reports")
@@ -76,8 +76,8 @@ test "the higher of two nearly level peaks is found" {
 
 fn expect_best_fit(reports: [(u8, Fate)]) {
   var history = History(1_000)
-  history.record(Int.max_value(), :lost)
-  for (piece, fate) in reports { history.record(piece, fate) }
+  history.report(Int.max_value(), :lost)
+  for (piece, fate) in reports { history.report(piece, fate) }
 
   var kept = List<(Int, Fate)>()
   for piece in 0..256 {
@@ -119,7 +119,7 @@ fn expect_best_fit_of_runs(runs: [Run]) {
   for run in runs {
     for _ in 0..run.size {
       piece += 1 << run.gap_bits
-      history.record(piece, run.fate)
+      history.report(piece, run.fate)
       reports.push((piece, run.fate))
     }
   }
@@ -140,7 +140,7 @@ test "long bursts are measured, up to hundreds of millions of pieces" {
   burst = each(300, 5_000, 1_000_000, 300_000_000)
   var history = History(Int.max_value())
   for at in 0..10_000 {
-    history.record(at * burst / 10, if at % 100 < 90 { :arrived } else { :lost })
+    history.report(at * burst / 10, if at % 100 < 90 { :arrived } else { :lost })
   }
 
   fitted = fit(history) else panic("there are reports")

@@ -7,23 +7,24 @@ import ./marks { BadMarks, Marks }
 import ./reports { BadSpan, PieceNumber, Receipt, Report, Tally }
 import ./waiting { Waiting }
 
-pub type Capacity = Int where it >= 1
+// The most settled reports that are kept.
+pub type Memory = Int where it >= 1
 
 // Reports that are further apart than this say too little about how long a burst is.
 const widest_close_gap = 8
 
-// The capacity counts reports and not a span of numbers, so one stray report from far ahead can't
+// The memory counts reports and not a span of numbers, so one stray report from far ahead can't
 // push out all the others. A stray span could, which is what the sent mark is for.
 pub type History {
-  pub readonly capacity: Capacity,
+  pub readonly memory: Memory,
   pub readonly marks: Marks?,
   // Just above the highest piece that's been forgotten, or turned away as too old. Nothing below it
-  // is taken again, or a repeat could count twice once the capacity is raised.
+  // is taken again, or a repeat could count twice once the memory is raised.
   pub readonly floor: PieceNumber,
   fates: SortedMap<PieceNumber, Fate>,
   waiting: Waiting,
 }
-  claim @fates.is_valid() and @fates.size <= @capacity
+  claim @fates.is_valid() and @fates.size <= @memory
 
   // The floor is below all that's kept, and only rises to make way for a later settled piece.
   claim @floor == 0 or (@fates.size > 0 and @is_settled(@floor))
@@ -46,13 +47,13 @@ pub type History {
     if @is_settled(piece) { @waiting.fate_of(piece) is none }
   }
 
-pub fn History.new(capacity: Capacity) -> History {
-  claim result.capacity == capacity and result.marks is none and result.floor == 0
+pub fn History.new(memory: Memory) -> History {
+  claim result.memory == memory and result.marks is none and result.floor == 0
   claim every piece: PieceNumber {
     result.fate_of(piece) is none and not result.is_too_old(piece)
   }
 
-  History { capacity, marks: none, floor: 0, fates: SortedMap.new(), waiting: Waiting() }
+  History { memory, marks: none, floor: 0, fates: SortedMap.new(), waiting: Waiting() }
 }
 
 // Returns none for a piece that hasn't been reported, or has been forgotten.
@@ -67,7 +68,7 @@ pub fn History.fate_of(self, piece: PieceNumber) -> Fate? {
   try @fates.get(piece)
 }
 
-pub fn History.record(edit self, piece: PieceNumber, fate: Fate) -> ignorable Receipt {
+pub fn History.report(edit self, piece: PieceNumber, fate: Fate) -> ignorable Receipt {
   // A report of a sent piece is taken unless it's been heard before, and from then on it has been.
   claim if (old self).has_heard(piece, fate) or not (old self).has_sent(piece) {
     identical(self, old self) and result is :repeated | :too_old | :not_sent
@@ -101,7 +102,7 @@ pub fn History.record(edit self, piece: PieceNumber, fate: Fate) -> ignorable Re
     }
   } else {
     if piece < @floor { return :too_old }
-    if known is none and @fates.size == @capacity {
+    if known is none and @fates.size == @memory {
       if @fates.first() is some(oldest) and piece < oldest.key {
         @floor = piece + 1
         return :too_old
@@ -117,7 +118,7 @@ pub fn History.record(edit self, piece: PieceNumber, fate: Fate) -> ignorable Re
 }
 
 // Records that of the pieces from `first` to `last`, just those in `arrived` got through.
-pub fn History.record_span(edit self, first: PieceNumber, last: PieceNumber, arrived: [Int])
+pub fn History.report_span(edit self, first: PieceNumber, last: PieceNumber, arrived: [Int])
     fails BadSpan {
   claim fails
     == (last < first
@@ -136,19 +137,19 @@ pub fn History.record_span(edit self, first: PieceNumber, last: PieceNumber, arr
     fail :arrival_outside(stray)
   }
 
-  marks = @marks else return @record_settled_span(first, last, arrived)
+  marks = @marks else return @report_settled_span(first, last, arrived)
   if last >= marks.sent { fail :not_sent }
   if first < marks.settled {
-    @record_settled_span(first, min(last, marks.settled - 1), arrived)
+    @report_settled_span(first, min(last, marks.settled - 1), arrived)
   }
 
   if last >= marks.settled {
-    @record_waiting_span(max(first, marks.settled), last, arrived)
+    @report_waiting_span(max(first, marks.settled), last, arrived)
   }
 }
 
 // This and the next each record one side of a span, and ignore the arrivals on the other.
-fn History.record_settled_span(edit self, first: PieceNumber, last: PieceNumber, arrived: [Int]) {
+fn History.report_settled_span(edit self, first: PieceNumber, last: PieceNumber, arrived: [Int]) {
   proved require first <= last and @is_settled(last)
 
   claim @has_taken_span(old self, first, last, arrived)
@@ -157,14 +158,14 @@ fn History.record_settled_span(edit self, first: PieceNumber, last: PieceNumber,
   if last < @floor { return }
 
   // Any pieces before `start` are too old already, or would be pushed out by the rest of the span.
-  start = max(max(first, @floor), last - (@capacity - 1))
+  start = max(max(first, @floor), last - (@memory - 1))
   arrivals = Set.of(arrived)
   for piece in start..=last {
     invariant every done in start..piece { @has_heard(done, fate_in(arrived, done)) }
     invariant @has_counted_span(old self, start, piece - 1, arrived)
     invariant @only_forgets_when_full(old self, start, piece - 1)
 
-    @record(piece, if arrivals.has(piece) { :arrived } else { :lost })
+    @report(piece, if arrivals.has(piece) { :arrived } else { :lost })
   }
 
   if start > first and start > @floor {
@@ -173,7 +174,7 @@ fn History.record_settled_span(edit self, first: PieceNumber, last: PieceNumber,
   }
 }
 
-fn History.record_waiting_span(edit self, first: PieceNumber, last: PieceNumber, arrived: [Int]) {
+fn History.report_waiting_span(edit self, first: PieceNumber, last: PieceNumber, arrived: [Int]) {
   proved require first <= last and not @is_settled(first) and @has_sent(last)
 
   claim @has_taken_span(old self, first, last, arrived) and identical(@fates, old @fates)
@@ -196,10 +197,10 @@ pub fn History.set_marks(edit self, sent: PieceNumber, settled: PieceNumber) fai
   @marks = Marks { ..after, settled: before.settled }
 
   // A run is settled a piece at a time, so those that would only be pushed out are dropped first.
-  // More than the capacity is left, so the floor still ends where settling them all would leave it.
-  // On a move of up to twice the capacity, finding them would cost more than it saves.
-  is_long_move = (after.settled - before.settled) / 2 > @capacity
-  start = if is_long_move { @waiting.drop_surplus(@capacity, after.settled) } else { 0 }
+  // More than the memory is left, so the floor still ends where settling them all would leave it.
+  // On a move of up to twice the memory, finding them would cost more than it saves.
+  is_long_move = (after.settled - before.settled) / 2 > @memory
+  start = if is_long_move { @waiting.drop_surplus(@memory, after.settled) } else { 0 }
   spec trimmed = self
   while @settle_run(after) {
     invariant @has_heard_all_of(trimmed) and @keeps_fates_of(trimmed)
@@ -235,24 +236,24 @@ fn History.settle_run(edit self, goal: Marks) -> Bool {
 
   @marks = Marks { ..goal, settled: run.last + 1 }
   if run.first == run.last {
-    @record(run.last, run.fate)
+    @report(run.last, run.fate)
   } else {
-    @record_settled_span(run.first, run.last, [])
+    @report_settled_span(run.first, run.last, [])
   }
 
   true
 }
 
 // Forgets the lowest-numbered settled reports until the rest fit.
-pub fn History.set_capacity(edit self, capacity: Capacity) {
-  claim @capacity == capacity and @marks == old @marks
-  claim if capacity == old @capacity { identical(self, old self) }
+pub fn History.set_memory(edit self, memory: Memory) {
+  claim @memory == memory and @marks == old @marks
+  claim if memory == old @memory { identical(self, old self) }
   claim @has_heard_all_of(old self) and @keeps_fates_of(old self)
-  claim @has_forgotten_lowest(old self, max(0, (old self).as_record().size - capacity))
+  claim @has_forgotten_lowest(old self, max(0, (old self).as_record().size - memory))
 
   spec entries = @fates.entries()
-  while @fates.size > capacity {
-    invariant @fates.is_valid() and min(entries.size, capacity) <= @fates.size <= entries.size
+  while @fates.size > memory {
+    invariant @fates.is_valid() and min(entries.size, memory) <= @fates.size <= entries.size
     invariant @fates.entries() == entries[entries.size - @fates.size..]
     invariant if @fates.size == entries.size {
       identical(self, old self)
@@ -273,7 +274,7 @@ pub fn History.set_capacity(edit self, capacity: Capacity) {
     if @fates.pop_first() is some(oldest) { @floor = oldest.key + 1 }
   }
 
-  @capacity = capacity
+  @memory = memory
 }
 
 // Returns the settled reports that are kept, in order of piece number.
@@ -385,7 +386,7 @@ pub spec fn History.has_heard(self, piece: PieceNumber, fate: Fate) -> Bool {
 // Whether the floor is now just above this piece, and nothing else has changed.
 pub spec fn History.has_turned_away(self, before: History, piece: PieceNumber) -> Bool {
   @floor == piece + 1
-    and @capacity == before.capacity
+    and @memory == before.memory
     and @marks == before.marks
     and identical(@fates, before.fates)
     and identical(@waiting, before.waiting)
@@ -405,13 +406,13 @@ pub spec fn History.is_too_old(self, piece: PieceNumber) -> Bool {
   }
 }
 
-pub spec fn History.is_full(self) -> Bool { @fates.size == @capacity }
+pub spec fn History.is_full(self) -> Bool { @fates.size == @memory }
 
-// Whether the capacity is as it was, and the floor too unless the history is full. If it rose, it's
+// Whether the memory is as it was, and the floor too unless the history is full. If it rose, it's
 // just above a piece that had a fate, or that's among those reported from `first` to `last`.
 // A call that reports none gives an empty range.
 pub spec fn History.only_forgets_when_full(self, before: History, first: Int, last: Int) -> Bool {
-  if @capacity != before.capacity or @fates.size < before.fates.size { return false }
+  if @memory != before.memory or @fates.size < before.fates.size { return false }
   if @floor <= before.floor { return @floor == before.floor }
   @is_full() and (first <= @floor - 1 <= last or before.fate_of(@floor - 1) is not none)
 }
@@ -501,9 +502,9 @@ spec fn fate_in(arrived: [Int], piece: Int) -> Fate {
   if arrived.has(piece) { :arrived } else { :lost }
 }
 
-// A run of reports that's as long as the capacity leaves no room for any piece before it.
+// A run of reports that's as long as the memory leaves no room for any piece before it.
 proof fn earlier_pieces_are_too_old(history: History, start: PieceNumber, last: PieceNumber) {
-  require last - start + 1 == history.capacity and history.is_settled(last)
+  require last - start + 1 == history.memory and history.is_settled(last)
   require history.floor < start
   require every piece in start..=last { history.has_heard(piece, :lost) }
 
@@ -525,7 +526,7 @@ proof fn no_more_are_kept_than_fit(history: History, pieces: [Int]) {
     PieceNumber.of(piece) is some(number) and history.fates.has(number)
   }
 
-  claim pieces.size <= history.capacity
+  claim pieces.size <= history.memory
 
   pigeonhole(pieces, piece => piece, history.fates.entries().map(entry => Int(entry.key)))
 }
@@ -548,7 +549,7 @@ pub spec fn History.learns_as(self, other: History) -> Bool {
 
 // Two histories of one size that have seen the same reports have let the same ones go.
 pub proof fn the_same_reports_are_kept(a: History, b: History) {
-  require a.capacity == b.capacity and a.has_seen_all_of(b) and b.has_seen_all_of(a)
+  require a.memory == b.memory and a.has_seen_all_of(b) and b.has_seen_all_of(a)
 
   claim a.learns_as(b)
   claim every fate: Fate { a.count_of(fate) == b.count_of(fate) }
@@ -563,7 +564,7 @@ pub proof fn the_same_reports_are_kept(a: History, b: History) {
 // If `b` had the higher floor, `a` would have the piece just below it and all that fills `b`, which
 // wouldn't fit.
 proof fn has_let_as_much_go(a: History, b: History) {
-  require a.capacity == b.capacity and a.has_seen_all_of(b)
+  require a.memory == b.memory and a.has_seen_all_of(b)
 
   claim b.floor <= a.floor
 

@@ -1,58 +1,58 @@
 test "a repeated report counts once" {
   var history = History(10)
   fate = each(Fate.all)
-  expect history.record(7, fate) == :recorded
+  expect history.report(7, fate) == :recorded
   before = copy history.tally()
-  expect history.record(7, fate) == :repeated
+  expect history.report(7, fate) == :repeated
   expect history.tally() == before and before.arrived + before.lost == 1
 }
 
 test "pieces that are skipped aren't lost, and can be reported later" {
   var history = History(10)
-  history.record(0, :arrived)
-  history.record(1_000, :arrived)
+  history.report(0, :arrived)
+  history.report(1_000, :arrived)
   expect history.tally() == Tally { arrived: 2, lost: 0 }
   expect history.fate_of(500) is none
-  expect history.record(500, :lost) == :recorded
+  expect history.report(500, :lost) == :recorded
   expect history.tally() == Tally { arrived: 2, lost: 1 }
 }
 
 test "a piece that turns up after all has arrived for good" {
   var history = History(10)
-  history.record(3, :lost)
-  expect history.record(3, :arrived) == :corrected
-  expect history.record(3, :lost) == :repeated
+  history.report(3, :lost)
+  expect history.report(3, :arrived) == :corrected
+  expect history.report(3, :lost) == :repeated
   expect history.tally() == Tally { arrived: 1, lost: 0 }
 }
 
 test "a report that's been forgotten doesn't count again" {
   var history = History(2)
-  history.record(0, :lost)
-  for piece in 1..=2 { history.record(piece, :arrived) }
-  expect history.record(0, :lost) == :too_old
+  history.report(0, :lost)
+  for piece in 1..=2 { history.report(piece, :arrived) }
+  expect history.report(0, :lost) == :too_old
   expect history.tally() == Tally { arrived: 2, lost: 0 }
 }
 
 test "a stray report from far ahead takes just one place" {
   var history = History(3)
-  history.record(Int.max_value(), :arrived)
-  for piece in 0..5 { expect history.record(piece, :lost) == :recorded }
+  history.report(Int.max_value(), :arrived)
+  for piece in 0..5 { expect history.report(piece, :lost) == :recorded }
   expect history.tally() == Tally { arrived: 1, lost: 2 }
 }
 
 type FewPieces = Int where 0 <= it < 8
-type SmallCapacity = Int where 1 <= it <= 9
+type SmallMemory = Int where 1 <= it <= 9
 
 test "what's kept depends on the reports, and not on their order or repeats" (
-  capacity: SmallCapacity,
+  memory: SmallMemory,
   reports: List<(FewPieces, Fate)>,
 ) {
-  var history = History(capacity)
-  for (piece, fate) in reports { history.record(piece, fate) }
+  var history = History(memory)
+  for (piece, fate) in reports { history.report(piece, fate) }
 
   var kept = List<Fate>()
   for piece in reverse 0..8 {
-    if kept.size == capacity or not reports.any(report => report.0 == piece) {
+    if kept.size == memory or not reports.any(report => report.0 == piece) {
       expect history.fate_of(piece) is none
       continue
     }
@@ -67,28 +67,28 @@ test "what's kept depends on the reports, and not on their order or repeats" (
 }
 
 test "a span is the same as a report for each of its pieces" (
-  capacity: SmallCapacity,
+  memory: SmallMemory,
   earlier: List<(FewPieces, Fate)>,
   ends: (FewPieces, FewPieces),
   arrivals: List<FewPieces>,
 ) {
-  var history = History(capacity)
-  for (piece, fate) in earlier { history.record(piece, fate) }
+  var history = History(memory)
+  for (piece, fate) in earlier { history.report(piece, fate) }
 
   (first, last) = (min(ends.0, ends.1), max(ends.0, ends.1))
   arrived = arrivals.filter(piece => first <= piece <= last).map(piece => Int(piece))
   var one_by_one = copy history
   for piece in first..=last {
-    one_by_one.record(piece, if arrived.has(piece) { :arrived } else { :lost })
+    one_by_one.report(piece, if arrived.has(piece) { :arrived } else { :lost })
   }
 
-  history.record_span(first, last, arrived)
+  history.report_span(first, last, arrived)
   expect history.reports() == one_by_one.reports()
 }
 
 test "a vast span only costs as much as the history holds" {
   var history = History(100)
-  history.record_span(0, Int.max_value(), [5, Int.max_value()])
+  history.report_span(0, Int.max_value(), [5, Int.max_value()])
   expect history.tally() == Tally { arrived: 1, lost: 99 }
 }
 
