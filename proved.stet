@@ -174,7 +174,7 @@ pub fn nothing_comes_back_from_before_a_forgotten_report(
 
   if not make(edit tuner, report) { return false }
   for call in between {
-    invariant tuner.has_heard(watched, :lost)
+    invariant tuner.history.counts_as_reported(watched)
 
     make(edit tuner, call)
   }

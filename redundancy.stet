@@ -147,7 +147,10 @@ pub fn Tuner.set_marks(edit self, sent: PieceNumber, settled: PieceNumber) fails
       or (@fate_of(piece) is none and piece < @history.floor)
   }
 
-  claim @history.only_forgets_when_full(old @history, 0, -1)
+  claim @history.only_forgets_when_full(old @history)
+  claim if @history.highest_let_go_since(old @history) is some(gone) {
+    (old self).fate_of(gone) is not none
+  }
 
   @history.set_marks(sent, settled)
 }
@@ -165,7 +168,10 @@ pub fn Tuner.report(edit self, piece: PieceNumber, fate: Fate) -> ignorable Rece
     @fate_of(piece) == fate
   }
 
-  claim @history.only_forgets_when_full(old @history, piece, piece)
+  claim @history.only_forgets_when_full(old @history)
+  claim if @history.highest_let_go_since(old @history) is some(gone) {
+    gone == piece or (old self).fate_of(gone) is not none
+  }
 
   claim every other: PieceNumber {
     if @fate_of(other) == Fate.lost {
@@ -193,7 +199,10 @@ pub fn Tuner.report_span(edit self, first: PieceNumber, last: PieceNumber, arriv
     @history.has_counted_span(old @history, first, last, arrived)
   }
 
-  claim @history.only_forgets_when_full(old @history, first, last)
+  claim @history.only_forgets_when_full(old @history)
+  claim if @history.highest_let_go_since(old @history) is some(gone) {
+    first <= gone <= last or (old self).fate_of(gone) is not none
+  }
 
   @history.report_span(first, last, arrived)
 }

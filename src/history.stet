@@ -80,7 +80,11 @@ pub fn History.report(edit self, piece: PieceNumber, fate: Fate) -> ignorable Re
 
   claim result == (old self).receipt_for(piece, fate)
   claim @has_heard_all_of(old self) and @marks == old @marks
-  claim @only_forgets_when_full(old self, piece, piece)
+  claim @only_forgets_when_full(old self)
+  claim if @highest_let_go_since(old self) is some(gone) {
+    gone == piece or (old self).fate_of(gone) is not none
+  }
+
   claim if not (old self).is_settled(piece) { identical(@fates, old @fates) }
 
   // No other piece gains a fate or changes it, and only one that's too old loses it.
@@ -128,8 +132,11 @@ pub fn History.report_span(edit self, first: PieceNumber, last: PieceNumber, arr
   claim if succeeds { @has_heard_span(first, last, arrived) }
   claim if (old self).has_heard_span(first, last, arrived) { identical(self, old self) }
   claim @has_heard_all_of(old self)
-  claim @only_adds_losses(old self, first, last, arrived)
-  claim @only_forgets_when_full(old self, first, last)
+  claim @only_forgets_when_full(old self)
+  claim if @highest_let_go_since(old self) is some(gone) {
+    first <= gone <= last or (old self).fate_of(gone) is not none
+  }
+
   claim if succeeds { @has_counted_span(old self, first, last, arrived) }
 
   if last < first { fail :backward }
@@ -163,7 +170,10 @@ fn History.report_settled_span(edit self, first: PieceNumber, last: PieceNumber,
   for piece in start..=last {
     invariant every done in start..piece { @has_heard(done, fate_in(arrived, done)) }
     invariant @has_counted_span(old self, start, piece - 1, arrived)
-    invariant @only_forgets_when_full(old self, start, piece - 1)
+    invariant @only_forgets_when_full(old self)
+    invariant if @highest_let_go_since(old self) is some(gone) {
+      start <= gone < piece or (old self).fate_of(gone) is not none
+    }
 
     @report(piece, if arrivals.has(piece) { :arrived } else { :lost })
   }
@@ -187,7 +197,8 @@ pub fn History.set_marks(edit self, sent: PieceNumber, settled: PieceNumber) fai
   claim fails == (old self).refuses_marks(sent, settled)
   claim if fails { identical(self, old self) } else { @has_moved_marks(old self, sent, settled) }
   claim @has_heard_all_of(old self) and @keeps_fates_of(old self)
-  claim @only_forgets_when_full(old self, 0, -1)
+  claim @only_forgets_when_full(old self)
+  claim if @highest_let_go_since(old self) is some(gone) { (old self).fate_of(gone) is not none }
 
   if settled > sent { fail :settled_above_sent }
   if @marks is none and not @fates.is_empty() { fail :after_reports }
@@ -204,7 +215,8 @@ pub fn History.set_marks(edit self, sent: PieceNumber, settled: PieceNumber) fai
   spec trimmed = self
   while @settle_run(after) {
     invariant @has_heard_all_of(trimmed) and @keeps_fates_of(trimmed)
-    invariant @only_forgets_when_full(trimmed, 0, -1)
+    invariant @only_forgets_when_full(trimmed)
+    invariant if @highest_let_go_since(trimmed) is some(gone) { trimmed.fate_of(gone) is not none }
     decreases after.settled - (@marks else after).settled
   }
 
@@ -221,7 +233,8 @@ fn History.settle_run(edit self, goal: Marks) -> Bool {
   proved require @marks is some(now) and now.sent == goal.sent and now.settled <= goal.settled
 
   claim @has_heard_all_of(old self) and @keeps_fates_of(old self)
-  claim @only_forgets_when_full(old self, 0, -1)
+  claim @only_forgets_when_full(old self)
+  claim if @highest_let_go_since(old self) is some(gone) { (old self).fate_of(gone) is not none }
   claim @marks is some(now) and now.sent == goal.sent and now.settled <= goal.settled
   claim if result {
     @marks is some(now) and old @marks is some(was) and now.settled > was.settled
@@ -383,6 +396,11 @@ pub spec fn History.has_heard(self, piece: PieceNumber, fate: Fate) -> Bool {
   @fate_of(piece) == fate or @fate_of(piece) == Fate.arrived or piece < @floor
 }
 
+// Whether this piece has a fate, or is below the floor, where it can't be told from one that had.
+pub spec fn History.counts_as_reported(self, piece: PieceNumber) -> Bool {
+  @fate_of(piece) is not none or piece < @floor
+}
+
 // Whether the floor is now just above this piece, and nothing else has changed.
 pub spec fn History.has_turned_away(self, before: History, piece: PieceNumber) -> Bool {
   @floor == piece + 1
@@ -408,13 +426,17 @@ pub spec fn History.is_too_old(self, piece: PieceNumber) -> Bool {
 
 pub spec fn History.is_full(self) -> Bool { @fates.size == @memory }
 
-// Whether the memory is as it was, and the floor too unless the history is full. If it rose, it's
-// just above a piece that had a fate, or that's among those reported from `first` to `last`.
-// A call that reports none gives an empty range.
-pub spec fn History.only_forgets_when_full(self, before: History, first: Int, last: Int) -> Bool {
-  if @memory != before.memory or @fates.size < before.fates.size { return false }
-  if @floor <= before.floor { return @floor == before.floor }
-  @is_full() and (first <= @floor - 1 <= last or before.fate_of(@floor - 1) is not none)
+// Whether the memory is as it was, no fewer reports are kept, and the floor has risen only if the
+// history is now full.
+pub spec fn History.only_forgets_when_full(self, before: History) -> Bool {
+  @memory == before.memory
+    and @fates.size >= before.fates.size
+    and (@floor == before.floor or (@floor > before.floor and @is_full()))
+}
+
+// The piece just below the floor, if the floor has risen.
+pub spec fn History.highest_let_go_since(self, before: History) -> PieceNumber? {
+  if @floor > before.floor { @floor - 1 } else { none }
 }
 
 // Whether repeating this span would add nothing. `has_counted_span` says what it recorded.
@@ -457,9 +479,11 @@ spec fn History.has_taken_span(
   @marks == before.marks
     and @has_heard_span(first, last, arrived)
     and @has_heard_all_of(before)
-    and @only_adds_losses(before, first, last, arrived)
     and @has_counted_span(before, first, last, arrived)
-    and @only_forgets_when_full(before, first, last)
+    and @only_forgets_when_full(before)
+    and (@floor == before.floor
+      or first <= @floor - 1 <= last
+      or before.fate_of(@floor - 1) is not none)
 }
 
 // Whether each piece from the floor up has the fate that this span should leave it with.
@@ -483,21 +507,6 @@ pub spec fn History.has_counted_span(
   }
 }
 
-// Whether each piece that's newly lost is in this span, and isn't among its arrivals.
-pub spec fn History.only_adds_losses(
-  self,
-  before: History,
-  first: Int,
-  last: Int,
-  arrived: [Int],
-) -> Bool {
-  every piece: PieceNumber {
-    if @fate_of(piece) == Fate.lost and before.fate_of(piece) != Fate.lost {
-      first <= piece <= last and not arrived.has(piece)
-    }
-  }
-}
-
 spec fn fate_in(arrived: [Int], piece: Int) -> Fate {
   if arrived.has(piece) { :arrived } else { :lost }
 }
@@ -506,7 +515,7 @@ spec fn fate_in(arrived: [Int], piece: Int) -> Fate {
 proof fn earlier_pieces_are_too_old(history: History, start: PieceNumber, last: PieceNumber) {
   require last - start + 1 == history.memory and history.is_settled(last)
   require history.floor < start
-  require every piece in start..=last { history.has_heard(piece, :lost) }
+  require every piece in start..=last { history.counts_as_reported(piece) }
 
   claim history.is_full()
   claim every piece: PieceNumber {
