@@ -5,8 +5,9 @@ import ./redundancy {
   failure_chance,
 }
 import ./src/checking { checked_plan, count_in_holes, how_a_plan_bears_on_the_advice }
-import ./src/history { History, the_same_reports_are_kept }
+import ./src/history { History }
 import ./src/planner { advised_plan }
+import ./src/record { the_same_reports_are_kept }
 import ./src/replay { has_failed, has_report, has_survived }
 
 // The calls that can change a Tuner today. An `edit self` method that's missing here still has to
@@ -133,7 +134,7 @@ pub fn no_more_is_learned_from_than_the_memory_last_set(
 ) -> Tally {
   proved require leaves_the_memory(later)
 
-  claim result.arrived + result.lost <= memory and tuner.history.as_record().size <= memory
+  claim result.arrived + result.lost <= memory and tuner.history.record.as_list().size <= memory
 
   tuner.set_memory(memory)
   for call in later {
@@ -181,7 +182,7 @@ pub fn nothing_comes_back_from_before_a_forgotten_report(
 
   if tuner.fate_of(watched) is not none { return false }
   for call in later {
-    invariant watched < tuner.history.floor
+    invariant watched < tuner.history.record.floor
 
     make(edit tuner, call)
   }
@@ -199,7 +200,7 @@ pub fn only_the_settled_reports_matter(
   edit b: Tuner,
   b_calls: [Call],
 ) -> ProofOnly<Bool> {
-  proved require a.memory() == b.memory() and a.history.floor == b.history.floor
+  proved require a.memory() == b.memory() and a.history.record.floor == b.history.record.floor
   proved require leaves_the_memory(a_calls) and leaves_the_memory(b_calls)
 
   claim result
@@ -212,18 +213,18 @@ pub fn only_the_settled_reports_matter(
     settled_fate(a, a_start, a_accepted, piece) == settled_fate(b, b_start, b_accepted, piece)
   }
 
-  prove if say_the_same { a.history.learns_as(b.history) } by {
-    the_same_reports_are_kept(a.history, b.history)
+  prove if say_the_same { a.history.record.is_same_as(b.history.record) } by {
+    the_same_reports_are_kept(a.history.record, b.history.record)
   }
 
   has_same_tally = a.tally() == b.tally()
-  proof_only(not say_the_same or (has_same_tally and a.history.learns_as(b.history)))
+  proof_only(not say_the_same or (has_same_tally and a.history.record.is_same_as(b.history.record)))
 }
 
 pub fn tuners_that_learn_alike_forget_alike(edit a: Tuner, edit b: Tuner, memory: Capacity) {
-  proved require a.history.learns_as(b.history)
+  proved require a.history.record.is_same_as(b.history.record)
 
-  claim a.history.learns_as(b.history) and a.memory() == b.memory()
+  claim a.history.record.is_same_as(b.history.record) and a.memory() == b.memory()
 
   a.set_memory(memory)
   b.set_memory(memory)
@@ -248,12 +249,13 @@ fn make_all(edit tuner: Tuner, calls: [Call]) -> List<Call> {
 // Whether each piece from the floor up has the fate that these calls left it with. If the floor has
 // risen, the memory is full, and the piece just below it was reported.
 spec fn agrees(now: History, start: History, accepted: [Call]) -> Bool {
-  now.memory == start.memory
-    and now.floor >= start.floor
-    and (now.floor == start.floor
-      or (now.is_full() and reported_fate(start, accepted, now.floor - 1) is not none))
+  now.record.memory == start.record.memory
+    and now.record.floor >= start.record.floor
+    and (now.record.floor == start.record.floor
+      or (now.record.is_full()
+        and reported_fate(start, accepted, now.record.floor - 1) is not none))
     and every piece: PieceNumber {
-      piece < now.floor or now.fate_of(piece) == reported_fate(start, accepted, piece)
+      piece < now.record.floor or now.fate_of(piece) == reported_fate(start, accepted, piece)
     }
 }
 
@@ -312,13 +314,23 @@ pub proof fn advice_is_never_wrong_about_the_target(tuner: Tuner, plan: Plan) {
   }
 }
 
+// The record has no waiting or forgotten report, and misses no other.
+pub proof fn the_record_is_what_is_learned(tuner: Tuner, piece: PieceNumber, fate: Fate) {
+  spec record = tuner.history.record.as_list()
+
+  claim record.any(report => report.piece == piece and report.fate == fate)
+    == (tuner.history.is_settled(piece) and tuner.fate_of(piece) == fate)
+}
+
 // `lost` is what really happened: any pieces at all, so long as the record doesn't contradict it.
 pub proof fn a_decided_trial_is_never_wrong(tuner: Tuner, plan: Plan, start: Int, lost: [Int]) {
   require every piece: PieceNumber {
-    if tuner.history.learns_from(piece) { lost.has(piece) == (tuner.fate_of(piece) == Fate.lost) }
+    if tuner.history.is_settled(piece) and tuner.fate_of(piece) is not none {
+      lost.has(piece) == (tuner.fate_of(piece) == Fate.lost)
+    }
   }
 
-  spec record = tuner.history.as_record()
+  spec record = tuner.history.record.as_list()
   spec block = range_list(0, plan.block_size + plan.repair_count)
   spec losses = block.count(index => lost.has(start + index * plan.depth))
 
@@ -348,7 +360,7 @@ pub proof fn checked_advice_is_never_wrong_about_the_target(tuner: Tuner, plan: 
   if tuner.channel() returns some(fitted)
       and tuner.advise_checked() returns advice
       and failure_chance(fitted, plan) returns chance {
-    (ratings, record) = (tuner.planner.ratings(fitted), tuner.history.as_record())
+    (ratings, record) = (tuner.planner.ratings(fitted), tuner.history.record.as_list())
     rating = Rating { plan, failure_chance: chance }
     how_a_plan_bears_on_the_advice(advice, ratings, record, target, rating)
   }
@@ -356,7 +368,7 @@ pub proof fn checked_advice_is_never_wrong_about_the_target(tuner: Tuner, plan: 
 
 pub proof fn a_plan_is_confirmed_just_if_its_replay_bears_it_out(tuner: Tuner) {
   spec target = tuner.planner.target
-  spec in_holes = count_in_holes(tuner.history.as_record())
+  spec in_holes = count_in_holes(tuner.history.record.as_list())
 
   claim if tuner.advise_checked() returns advice
       and advice is :confirmed(chosen) | :provisional(chosen)

@@ -12,6 +12,7 @@ import ./src/marks
 import ./src/planner { advised_plan, is_right }
 import ./src/plans { is_permitted }
 import ./src/ratings
+import ./src/record
 import ./src/replay { is_replay_of }
 import ./src/reports
 
@@ -28,7 +29,7 @@ pub type Limits = plans.Limits
 
 // What got through.
 pub type PieceNumber = reports.PieceNumber
-pub type Capacity = history.Memory  // The size of a tuner's memory.
+pub type Capacity = record.Memory  // The size of a tuner's memory.
 pub type Fate = channel.Fate
 pub type Receipt = reports.Receipt
 pub type BadSpan = reports.BadSpan
@@ -81,7 +82,7 @@ pub type Tuner {
 
   // Only `set_memory` changes the memory, and the record always fits in it.
   claim every pub method except [set_memory] { @memory() == (old self).memory() }
-  claim every pub method { @history.as_record().size <= @memory() }
+  claim every pub method { @history.record.as_list().size <= @memory() }
 
   // A report that's been heard is never news again, and only these calls change the history.
   claim every pub method { @history.has_heard_all_of(old @history) }
@@ -98,8 +99,8 @@ pub fn Tuner.new(limits: Limits, target: Chance, memory: Capacity = 10_000) -> T
   claim if succeeds {
     result.planner.limits == limits
       and result.planner.target == target
-      and result.history.memory == memory
-      and result.history.floor == 0
+      and result.history.record.memory == memory
+      and result.history.record.floor == 0
   }
 
   claim if succeeds {
@@ -110,21 +111,21 @@ pub fn Tuner.new(limits: Limits, target: Chance, memory: Capacity = 10_000) -> T
 }
 
 // Returns the most settled reports that the tuner will learn from.
-pub fn Tuner.memory(self) -> Capacity { @history.memory }
+pub fn Tuner.memory(self) -> Capacity { @history.record.memory }
 
 // Lowering the memory forgets the lowest-numbered settled reports at once, until the rest fit.
 // Raising it makes room for more, though not at or below a piece that was forgotten or too old.
 pub fn Tuner.set_memory(edit self, memory: Capacity) {
   claim @memory() == memory and identical(@under_way, old @under_way)
   claim if memory == (old self).memory() { identical(self, old self) }
-  claim @history.has_forgotten_lowest(
-    old @history,
-    max(0, (old @history).as_record().size - memory),
+  claim @history.record.has_forgotten_lowest(
+    old @history.record,
+    max(0, (old @history.record).as_list().size - memory),
   )
 
   // Every other report stays as it was, whether it's settled or waiting.
   claim every piece: PieceNumber {
-    @fate_of(piece) == if piece < @history.floor { none } else { (old self).fate_of(piece) }
+    @fate_of(piece) == if piece < @history.record.floor { none } else { (old self).fate_of(piece) }
   }
 
   @history.set_memory(memory)
@@ -144,11 +145,11 @@ pub fn Tuner.set_marks(edit self, sent: PieceNumber, settled: PieceNumber) fails
   // No piece gains a fate or changes it, and only one that's too old loses it.
   claim every piece: PieceNumber {
     @fate_of(piece) == (old self).fate_of(piece)
-      or (@fate_of(piece) is none and piece < @history.floor)
+      or (@fate_of(piece) is none and piece < @history.record.floor)
   }
 
-  claim @history.only_forgets_when_full(old @history)
-  claim if @history.highest_let_go_since(old @history) is some(gone) {
+  claim @history.record.only_forgets_when_full(old @history.record)
+  claim if @history.record.highest_let_go_since(old @history.record) is some(gone) {
     (old self).fate_of(gone) is not none
   }
 
@@ -168,8 +169,8 @@ pub fn Tuner.report(edit self, piece: PieceNumber, fate: Fate) -> ignorable Rece
     @fate_of(piece) == fate
   }
 
-  claim @history.only_forgets_when_full(old @history)
-  claim if @history.highest_let_go_since(old @history) is some(gone) {
+  claim @history.record.only_forgets_when_full(old @history.record)
+  claim if @history.record.highest_let_go_since(old @history.record) is some(gone) {
     gone == piece or (old self).fate_of(gone) is not none
   }
 
@@ -180,7 +181,7 @@ pub fn Tuner.report(edit self, piece: PieceNumber, fate: Fate) -> ignorable Rece
   }
 
   claim every other: PieceNumber {
-    other == piece or other < @history.floor or @fate_of(other) == (old self).fate_of(other)
+    other == piece or other < @history.record.floor or @fate_of(other) == (old self).fate_of(other)
   }
 
   @history.report(piece, fate)
@@ -199,8 +200,8 @@ pub fn Tuner.report_span(edit self, first: PieceNumber, last: PieceNumber, arriv
     @history.has_counted_span(old @history, first, last, arrived)
   }
 
-  claim @history.only_forgets_when_full(old @history)
-  claim if @history.highest_let_go_since(old @history) is some(gone) {
+  claim @history.record.only_forgets_when_full(old @history.record)
+  claim if @history.record.highest_let_go_since(old @history.record) is some(gone) {
     first <= gone <= last or (old self).fate_of(gone) is not none
   }
 
@@ -212,24 +213,25 @@ pub fn Tuner.fate_of(self, piece: PieceNumber) -> Fate? { @history.fate_of(piece
 
 // Counts the reports that the tuner learns from, which leaves out those that are waiting.
 pub fn Tuner.tally(self) -> Tally {
-  claim result.arrived == @history.count_of(:arrived) and result.lost == @history.count_of(:lost)
+  claim result.arrived == @history.record.count_of(:arrived)
+    and result.lost == @history.record.count_of(:lost)
 
-  @history.tally()
+  @history.record.tally()
 }
 
 // Returns the model that fits those reports, or none if there aren't any.
 pub fn Tuner.channel(self) -> Channel? {
-  claim has_loss_rate_of(result, @history)
+  claim has_loss_rate_of(result, @history.record)
 
-  fit(@history)
+  fit(@history.record)
 }
 
 // Counts how this plan's blocks would have fared on the record, which is the reports that the tuner
 // learns from. The plan needn't be within the limits, and the channel needn't be measured.
 pub fn Tuner.replay(self, plan: Plan) -> Replay {
-  claim is_replay_of(result, @history.as_record(), plan)
+  claim is_replay_of(result, @history.record.as_list(), plan)
 
-  replay.replay(@history.reports(), plan)
+  replay.replay(@history.record.list(), plan)
 }
 
 // Fits the channel, rates every permitted plan on it, and says which to use. The channel is
@@ -251,14 +253,14 @@ pub fn Tuner.advise_checked(self) -> CheckedAdvice {
   claim (result is :unmeasured(_)) == not @is_measured()
   claim if result is :unmeasured(cautious) { @advise() == :unmeasured(cautious) }
   claim if @channel() is some(fitted) and @is_measured() {
-    is_right_by_risk(result, @planner.ratings(fitted), @history.as_record(), @planner.target)
+    is_right_by_risk(result, @planner.ratings(fitted), @history.record.as_list(), @planner.target)
   }
 
-  checking.advise_checked(@planner, @measured_channel(), @history.reports())
+  checking.advise_checked(@planner, @measured_channel(), @history.record.list())
 }
 
 fn Tuner.measured_channel(self) -> Channel? {
-  if @history.has_close_reports() { @channel() } else { none }
+  if @history.record.has_close_reports() { @channel() } else { none }
 }
 
 // Starts `plan.depth` new blocks, which keep this plan whatever the tuner learns later. It needn't
@@ -302,7 +304,7 @@ pub spec fn Tuner.has_started(self, block: Int) -> Bool { block < @under_way.sta
 
 pub spec fn Tuner.has_sent(self, piece: PieceNumber) -> Bool { @history.has_sent(piece) }
 
-pub spec fn Tuner.is_measured(self) -> Bool { @history.is_measured() }
+pub spec fn Tuner.is_measured(self) -> Bool { @history.record.is_measured() }
 
 // Whether this report is known already, is overruled by an arrival, or has been let go for good.
 pub spec fn Tuner.has_heard(self, piece: PieceNumber, fate: Fate) -> Bool {

@@ -5,7 +5,7 @@
 // and a plan with no repair would meet every target.
 
 import ./channel { Chance, Channel, Fate }
-import ./history { History }
+import ./record { Record }
 import ./reports { Report }
 
 // The correlation is sought by its log-odds, to be as precise for long bursts as for short ones.
@@ -29,14 +29,14 @@ data Pair { distance: Int, earlier: Fate, later: Fate }
 data Guess { log_odds: F64, score: F64 }
 
 // Returns none if nothing has been reported.
-pub fn fit(history: History) -> Channel? {
-  claim has_loss_rate_of(result, history)
+pub fn fit(record: Record) -> Channel? {
+  claim has_loss_rate_of(result, record)
 
-  tally = history.tally()
+  tally = record.tally()
   if tally.arrived == 0 and tally.lost == 0 { return none }
 
   loss_rate = as_chance((F64(tally.lost) + 1.0) / (F64(tally.lost) + F64(tally.arrived) + 2.0))
-  pairs = count_pairs(history.reports())
+  pairs = count_pairs(record.list())
   log_odds = best_log_odds(guess => log_likelihood(channel_at(loss_rate, guess), pairs))
   channel_at(loss_rate, log_odds)
 }
@@ -126,8 +126,8 @@ fn as_chance(share: F64) -> Chance { Chance.of(share) else panic("a share is fro
 // The claims are written in terms of these definitions.
 
 // Whether the loss rate comes from the reports alone. The correlation is left to the tests.
-pub spec fn has_loss_rate_of(fitted: Channel?, history: History) -> Bool {
-  (arrived, lost) = (history.count_of(:arrived), history.count_of(:lost))
+pub spec fn has_loss_rate_of(fitted: Channel?, record: Record) -> Bool {
+  (arrived, lost) = (record.count_of(:arrived), record.count_of(:lost))
   channel = fitted else return arrived + lost == 0
   arrived + lost > 0 and channel.loss_rate == (F64(lost) + 1.0) / (F64(lost) + F64(arrived) + 2.0)
 }

@@ -4,17 +4,17 @@ import ./simulated { Link }
 
 // Each character is one piece: "." arrived, "x" was lost, and "?" hasn't been reported.
 fn fit_trace(trace: Str) -> Channel {
-  var history = History(Int.max_value())
+  var record = Record(Int.max_value())
   for piece, mark in trace.bytes {
     if mark != '?' {
-      history.report(piece, if mark == 'x' { :lost } else { :arrived })
+      record.add(piece, if mark == 'x' { :lost } else { :arrived })
     }
   }
 
-  fit(history) else panic("the trace has a report")
+  fit(record) else panic("the trace has a report")
 }
 
-expect fit(History(10)) is none
+expect fit(Record(10)) is none
 
 test "the same losses mean long bursts if they're together, and short ones if they're apart" {
   together = fit_trace((".".repeat(90) + "x".repeat(10)).repeat(50))
@@ -46,7 +46,7 @@ type Coverage = every_piece | every_third_piece | random_half | whole_batches
 test "the fit finds a simulated channel, whichever pieces are reported" {
   (loss_rate, mean_burst) = each((0.05, 6.0), (0.3, 20.0), (0.1, 1.6))
   coverage = each(Coverage.all)
-  var link = Link(1, loss_rate, mean_burst), rng = random.new(2), history = History(Int.max_value())
+  var link = Link(1, loss_rate, mean_burst), rng = random.new(2), record = Record(Int.max_value())
   for piece in 0..120_000 {
     fate: Fate = if link.send() { :arrived } else { :lost }
     is_reported = match coverage {
@@ -56,10 +56,10 @@ test "the fit finds a simulated channel, whichever pieces are reported" {
       :whole_batches => (piece / 50) % 2 == 0
     }
 
-    if is_reported { history.report(piece, fate) }
+    if is_reported { record.add(piece, fate) }
   }
 
-  fitted = fit(history) else panic("there are reports")
+  fitted = fit(record) else panic("there are reports")
   expect fitted.loss_rate.is_near(loss_rate, 0.1 * loss_rate)
   expect fitted.mean_burst().is_near(mean_burst, 0.1 * mean_burst)
 }
@@ -75,17 +75,17 @@ test "the higher of two nearly level peaks is found" {
 }
 
 fn expect_best_fit(reports: [(u8, Fate)]) {
-  var history = History(1_000)
-  history.report(Int.max_value(), :lost)
-  for (piece, fate) in reports { history.report(piece, fate) }
+  var record = Record(1_000)
+  record.add(Int.max_value(), :lost)
+  for (piece, fate) in reports { record.add(piece, fate) }
 
   var kept = List<(Int, Fate)>()
   for piece in 0..256 {
-    if history.fate_of(piece) is some(fate) { kept.push((piece, fate)) }
+    if record.fate_of(piece) is some(fate) { kept.push((piece, fate)) }
   }
 
   kept.push((Int.max_value(), :lost))
-  fitted = fit(history) else panic("there are reports")
+  fitted = fit(record) else panic("there are reports")
   best = plain_score(fitted.loss_rate, fitted.correlation, kept)
   for percent in 1..100 {
     expect plain_score(fitted.loss_rate, F64(percent) / 100.0, kept) <= best + 1e-9
@@ -115,16 +115,16 @@ type Runs = List<Run> where 1 <= it.size <= 8
 test "the fit is the best for gaps of any length" (runs: Runs) { expect_best_fit_of_runs(runs) }
 
 fn expect_best_fit_of_runs(runs: [Run]) {
-  var history = History(1_000), reports = List<(Int, Fate)>(), piece = 0
+  var record = Record(1_000), reports = List<(Int, Fate)>(), piece = 0
   for run in runs {
     for _ in 0..run.size {
       piece += 1 << run.gap_bits
-      history.report(piece, run.fate)
+      record.add(piece, run.fate)
       reports.push((piece, run.fate))
     }
   }
 
-  fitted = fit(history) else panic("there are reports")
+  fitted = fit(record) else panic("there are reports")
   best = plain_score(fitted.loss_rate, fitted.correlation, reports)
 
   // These odds go from about 2e-9 to 5e8. At the top, a float holds 1 - correlation to only seven
@@ -138,12 +138,12 @@ fn expect_best_fit_of_runs(runs: [Run]) {
 test "long bursts are measured, up to hundreds of millions of pieces" {
   // Each tenth of a burst has one report, and a good spell is as long as nine bursts.
   burst = each(300, 5_000, 1_000_000, 300_000_000)
-  var history = History(Int.max_value())
+  var record = Record(Int.max_value())
   for at in 0..10_000 {
-    history.report(at * burst / 10, if at % 100 < 90 { :arrived } else { :lost })
+    record.add(at * burst / 10, if at % 100 < 90 { :arrived } else { :lost })
   }
 
-  fitted = fit(history) else panic("there are reports")
+  fitted = fit(record) else panic("there are reports")
   expect fitted.mean_burst().is_near(F64(burst), 0.1 * F64(burst))
 }
 

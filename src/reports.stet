@@ -16,7 +16,7 @@ pub type Receipt =
   | corrected
   // It was known already, or it says that a piece was lost which is known to have arrived.
   | repeated
-  // The history is full of later pieces, or once was. This one may have been counted and
+  // The record is full of later pieces, or once was. This one may have been counted and
   // forgotten, so it's left out.
   | too_old
   // The piece is at or above the sent mark, so the report counts as never made.
@@ -32,4 +32,25 @@ BadSpan is Shown {
       :not_sent => "the span's last piece hasn't been sent"
     }
   }
+}
+
+// Returns the receipt for a report that's taken, given what was known of its piece. An arrival
+// overrules a loss.
+pub fn receipt_given(known: Fate?, fate: Fate) -> Receipt {
+  if known is none { return :recorded }
+  if known == Fate.lost and fate is :arrived { :corrected } else { :repeated }
+}
+
+// The claims are written in terms of this definition.
+
+// The fate that a span should leave a piece with, given what was known of it.
+pub spec fn fate_after_span(
+  known: Fate?,
+  piece: Int,
+  first: Int,
+  last: Int,
+  arrived: [Int],
+) -> Fate? {
+  if piece < first or piece > last { return known }
+  if arrived.has(piece) or known == Fate.arrived { Fate.arrived } else { Fate.lost }
 }

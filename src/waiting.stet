@@ -5,7 +5,7 @@
 
 import sorted { SortedMap }
 import ./channel { Fate }
-import ./reports { PieceNumber }
+import ./reports { PieceNumber, Receipt, fate_after_span, receipt_given }
 
 // One arrival, or the losses from `first` to `last` inclusive.
 pub data Run { first: PieceNumber, last: PieceNumber, fate: Fate }
@@ -35,8 +35,20 @@ pub fn Waiting.fate_of(self, piece: PieceNumber) -> Fate? {
   if run.first <= piece { run.fate } else { none }
 }
 
+pub fn Waiting.add(edit self, piece: PieceNumber, fate: Fate) -> Receipt {
+  receipt = receipt_given(@fate_of(piece), fate)
+  if receipt is :repeated { return receipt }
+
+  match fate {
+    :arrived => @add_arrival(piece)
+    :lost => @add_losses(piece, piece)
+  }
+
+  receipt
+}
+
 // An arrival overrules a loss.
-pub fn Waiting.add_arrival(edit self, piece: PieceNumber) {
+fn Waiting.add_arrival(edit self, piece: PieceNumber) {
   claim every other: PieceNumber {
     @fate_of(other) == if other == piece { Fate.arrived } else { (old self).fate_of(other) }
   }
@@ -58,14 +70,7 @@ pub fn Waiting.add_span(edit self, first: PieceNumber, last: PieceNumber, arrive
   proved require first <= last
 
   claim every piece: PieceNumber {
-    @fate_of(piece)
-      == if piece < first or piece > last {
-        (old self).fate_of(piece)
-      } else if arrived.has(piece) or (old self).fate_of(piece) == Fate.arrived {
-        Fate.arrived
-      } else {
-        Fate.lost
-      }
+    @fate_of(piece) == fate_after_span((old self).fate_of(piece), piece, first, last, arrived)
   }
 
   claim if every piece: PieceNumber { @fate_of(piece) == (old self).fate_of(piece) } {
@@ -95,7 +100,7 @@ pub fn Waiting.add_span(edit self, first: PieceNumber, last: PieceNumber, arrive
 }
 
 // Counts as lost each piece from `first` to `last` that has no fate yet.
-pub fn Waiting.add_losses(edit self, first: PieceNumber, last: PieceNumber) {
+fn Waiting.add_losses(edit self, first: PieceNumber, last: PieceNumber) {
   proved require first <= last
 
   claim @has_filled(old self, first, last)
