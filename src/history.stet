@@ -3,8 +3,9 @@
 
 import ./channel { Fate }
 import ./marks { BadMarks, Marks }
-import ./record { Memory, Record, no_more_are_kept_than_fit }
+import ./record { Memory, Record }
 import ./reports { BadSpan, PieceNumber, Receipt, fate_after_span }
+import ./settling { settle }
 import ./waiting { Waiting }
 
 pub type History { pub readonly marks: Marks?, pub readonly record: Record, waiting: Waiting }
@@ -122,62 +123,8 @@ pub fn History.set_marks(edit self, sent: PieceNumber, settled: PieceNumber) fai
 
   before = @marks else Marks { sent: 0, settled: 0 }
   after = Marks { sent: max(sent, before.sent), settled: max(settled, before.settled) }
-  @marks = Marks { ..after, settled: before.settled }
-
-  // A run is settled a piece at a time, so those that would only be pushed out are dropped first.
-  // More than the memory is left, so the floor still ends where settling them all would leave it.
-  // On a move of up to twice the memory, finding them would cost more than it saves.
-  is_long_move = (after.settled - before.settled) / 2 > @record.memory
-  start = if is_long_move { @waiting.drop_surplus(@record.memory, after.settled) } else { 0 }
-  spec trimmed = self
-  while @settle_run(after) {
-    invariant @has_heard_all_of(trimmed) and @keeps_fates_of(trimmed)
-    invariant @record.only_forgets_when_full(trimmed.record)
-    invariant if @record.highest_let_go_since(trimmed.record) is some(gone) {
-      trimmed.fate_of(gone) is not none
-    }
-
-    decreases after.settled - (@marks else after).settled
-  }
-
-  prove start <= @record.floor by {
-    if start > @record.floor {
-      no_more_are_kept_than_fit(@record, (old @waiting).pieces_between(start, after.settled))
-    }
-  }
-}
-
-// Moves the settled mark past the next waiting run, which then counts like any other report. If
-// there's none on the way, it moves to the goal and returns false.
-fn History.settle_run(edit self, goal: Marks) -> Bool {
-  proved require @marks is some(now) and now.sent == goal.sent and now.settled <= goal.settled
-
-  claim @has_heard_all_of(old self) and @keeps_fates_of(old self)
-  claim @record.only_forgets_when_full(old @record)
-  claim if @record.highest_let_go_since(old @record) is some(gone) {
-    (old self).fate_of(gone) is not none
-  }
-
-  claim @marks is some(now) and now.sent == goal.sent and now.settled <= goal.settled
-  claim if result {
-    @marks is some(now) and old @marks is some(was) and now.settled > was.settled
-  } else {
-    @marks == goal
-  }
-
-  run = @waiting.pop_below(goal.settled) else {
-    @marks = goal
-    return false
-  }
-
-  @marks = Marks { ..goal, settled: run.last + 1 }
-  if run.first == run.last {
-    @record.add(run.last, run.fate)
-  } else {
-    @record.add_span(run.first, run.last, [])
-  }
-
-  true
+  settle(edit @record, edit @waiting, before.settled, after.settled)
+  @marks = after
 }
 
 // Forgets the lowest-numbered settled reports until the rest fit.

@@ -42,6 +42,23 @@ pub fn Record.fate_of(self, piece: PieceNumber) -> Fate? {
 
 // If the record is full, a new piece pushes out the lowest report, unless it's lower still.
 pub fn Record.add(edit self, piece: PieceNumber, fate: Fate) -> ignorable Receipt {
+  spec is_news = (old self).fate_of(piece) != fate and (old self).fate_of(piece) != Fate.arrived
+
+  claim if not is_news or piece < old @floor {
+    identical(self, old self)
+  } else if (old self).is_too_old(piece) {
+    @has_turned_away(old self, piece)
+  } else {
+    @fate_of(piece) == fate
+  }
+
+  claim every other: PieceNumber {
+    other == piece or other < @floor or @fate_of(other) == (old self).fate_of(other)
+  }
+
+  claim @only_forgets_when_full(old self)
+  claim if @highest_let_go_since(old self) is some(gone) { gone == piece or (old self).has(gone) }
+
   known = @fate_of(piece)
   receipt = receipt_given(known, fate)
   if receipt is :repeated { return receipt }

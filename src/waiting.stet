@@ -1,7 +1,7 @@
 // The reports that are waiting for the settled mark to pass them.
 //
-// None may be forgotten, so a span's losses are kept as runs. Otherwise one call could ask for an
-// entry for each of billions of pieces.
+// The memory doesn't limit them, so a span's losses are kept as runs. Otherwise one call could ask
+// for an entry for each of billions of pieces. A run stays until the mark passes it.
 
 import sorted { SortedMap }
 import ./channel { Fate }
@@ -160,32 +160,25 @@ pub fn Waiting.pop_below(edit self, mark: PieceNumber) -> Run? {
   Run { ..lowest, last: min(lowest.last, mark - 1) }
 }
 
-// Drops the lowest runs, but leaves more than `count` pieces between them and the mark. Returns the
-// piece that all the dropped ones were below.
-pub fn Waiting.drop_surplus(edit self, count: Int, mark: PieceNumber) -> PieceNumber {
-  proved require count >= 0
-
-  claim result == 0 or (result < mark and (old self).pieces_between(result, mark).size > count)
+// Removes every report of a piece below `start`.
+pub fn Waiting.drop_below(edit self, start: PieceNumber) {
   claim every piece: PieceNumber {
-    @fate_of(piece) == if piece < result { none } else { (old self).fate_of(piece) }
+    @fate_of(piece) == if piece < start { none } else { (old self).fate_of(piece) }
   }
 
-  start = @start_of_highest(count, mark)
   while @pop_below(start) is not none {
     invariant every piece: PieceNumber {
       @fate_of(piece) == (old self).fate_of(piece) or (@fate_of(piece) is none and piece < start)
     }
   }
-
-  start
 }
 
 // Walks down from the mark until it has passed more than `count` pieces, and returns the start of
-// the run that it's in. Returns 0 if the runs below the mark don't have that many.
-fn Waiting.start_of_highest(self, count: Int, mark: PieceNumber) -> PieceNumber {
+// the run that it's in. Returns none if the runs below the mark don't have that many.
+pub fn Waiting.start_of_highest(self, count: Int, mark: PieceNumber) -> PieceNumber? {
   proved require count >= 0
 
-  claim result == 0 or (result < mark and @pieces_between(result, mark).size > count)
+  claim if result is some(start) { start < mark and @pieces_between(start, mark).size > count }
 
   var start = mark, room = count
   while @run_before(start) is some(run) {
@@ -207,7 +200,7 @@ fn Waiting.start_of_highest(self, count: Int, mark: PieceNumber) -> PieceNumber 
     room -= size
   }
 
-  0
+  none
 }
 
 // Only `put` and `remove` edit the map, so the other proofs can speak of fates alone.
