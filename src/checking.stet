@@ -1,7 +1,11 @@
 // Chooses among the permitted plans by their risk, which goes by the record as well as the fit.
 
 import ./channel { Chance, Channel }
-import ./planner { Planner, costs_no_more, is_cheaper, is_right, is_safer }
+import ./choosing {
+  Candidate, at_chance, best_rated, by_chance, is_better, is_cheapest_adequate, is_no_worse,
+  is_rated_better, is_safest,
+}
+import ./planner { Planner }
 import ./plans { Plan, is_permitted }
 import ./ratings { Rating }
 import ./replay {
@@ -56,29 +60,33 @@ fn choose(ratings: [Rating], record: [Report], target: Chance) -> CheckedRating 
   claim every other in ratings { is_no_worse(by_risk(result), at_risk(other, record), target) }
 
   // A replay is slow, so no plan gets one if its rating alone would lose to the answer.
-  claim every check(rating, _) returned _ { is_no_worse(rating, by_risk(result), target) }
+  claim every check(rating, _) returned _ {
+    is_no_worse(at_chance(rating), by_risk(result), target)
+  }
 
   // A replay can only add to a plan's risk, so the plans are tried from the best rating down, until
   // one loses without it. That's usually soon, and a heap saves sorting the millions that follow.
   var best = check(best_rated(ratings, target), record)
-  rivals = ratings.filter(rating => is_better(rating, by_risk(best), target))
-  prove is_strict_weak_order(rivals, (a, b) => is_better(a, b, target))
-  var untried = Heap.of(rivals, (a, b) => is_better(a, b, target))
-  while untried.pop((a, b) => is_better(a, b, target)) is some(rating) {
+  rivals = ratings.filter(rating => may_beat(rating, best, target))
+  best_first = is_rated_better(_, _, target)
+  prove is_strict_weak_order(rivals, best_first)
+  var untried = Heap.of(rivals, best_first)
+  while untried.pop(best_first) is some(rating) {
     invariant is_checked(best, ratings, record)
-    invariant is_heap(untried.items(), (a, b) => is_better(a, b, target))
-    invariant is_strict_weak_order(untried.items(), (a, b) => is_better(a, b, target))
+    invariant is_heap(untried.items(), best_first)
+    invariant is_strict_weak_order(untried.items(), best_first)
     invariant every other in untried.items() { ratings.has(other) }
     invariant every other in ratings {
       untried.items().has(other) or is_no_worse(by_risk(best), at_risk(other, record), target)
     }
 
     invariant every check(tried, _) returned _ {
-      is_no_worse(tried, by_risk(best), target)
-        and every other in untried.items() { is_no_worse(tried, other, target) }
+      is_no_worse(at_chance(tried), by_risk(best), target) and every other in untried.items() {
+        is_no_worse(at_chance(tried), at_chance(other), target)
+      }
     }
 
-    if not is_better(rating, by_risk(best), target) { break }
+    if not may_beat(rating, best, target) { break }
     checked = check(rating, record)
     if is_better(by_risk(checked), by_risk(best), target) { best = checked }
   }
@@ -86,17 +94,9 @@ fn choose(ratings: [Rating], record: [Report], target: Chance) -> CheckedRating 
   best
 }
 
-fn best_rated(ratings: [Rating], target: Chance) -> Rating {
-  proved require ratings.size > 0
-
-  claim ratings.has(result) and every other in ratings { is_no_worse(result, other, target) }
-
-  var best = ratings[0]
-  for rating in ratings {
-    if is_better(rating, best, target) { best = rating }
-  }
-
-  best
+// Whether this plan would win if its replay added nothing to its risk.
+fn may_beat(rating: Rating, best: CheckedRating, target: Chance) -> Bool {
+  is_better(by_chance(rating), by_risk(best), target)
 }
 
 fn check(rating: Rating, record: [Report]) -> CheckedRating {
@@ -112,15 +112,8 @@ fn check(rating: Rating, record: [Report]) -> CheckedRating {
   CheckedRating { plan: rating.plan, failure_chance: rating.failure_chance, risk, replay: counts }
 }
 
-// Puts the risk in place of the failure chance, so that plans compare as they do in plain advice.
-fn by_risk(checked: CheckedRating) -> Rating {
-  Rating { plan: checked.plan, failure_chance: checked.risk }
-}
-
-// The cheaper wins if both meet the target, and otherwise the safer.
-fn is_better(a: Rating, b: Rating, target: Chance) -> Bool {
-  if a.failure_chance <= target and b.failure_chance <= target { return is_cheaper(a, b) }
-  is_safer(a, b)
+fn by_risk(checked: CheckedRating) -> Candidate {
+  Candidate { plan: checked.plan, score: checked.risk }
 }
 
 // The target has to hold even if every undecided trial failed, and so did a trial for each piece in
@@ -164,28 +157,25 @@ pub spec fn checked_plan(advice: CheckedAdvice) -> Plan {
   }
 }
 
-// Whether this is what plain advice would say if each plan's risk were its failure chance.
+// Whether this is the plan to choose when each is scored by its risk, with the right verdict.
 pub spec fn is_right_by_risk(
   advice: CheckedAdvice,
   ratings: [Rating],
   record: [Report],
   target: F64,
 ) -> Bool {
-  risks = ratings.map(rating => at_risk(rating, record))
+  candidates = ratings.map(rating => at_risk(rating, record))
   match advice {
     :confirmed(cheapest) | :provisional(cheapest) => is_checked(cheapest, ratings, record)
-      and is_right(
-        :adequate(Rating { plan: cheapest.plan, failure_chance: cheapest.risk }),
-        risks,
+      and is_cheapest_adequate(
+        Candidate { plan: cheapest.plan, score: cheapest.risk },
+        candidates,
         target,
       )
       and (advice is :confirmed(_)) == bears_out(record, cheapest.plan, target)
     :unreachable(closest) => is_checked(closest, ratings, record)
-      and is_right(
-        :unreachable(Rating { plan: closest.plan, failure_chance: closest.risk }),
-        risks,
-        target,
-      )
+      and target < closest.risk
+      and is_safest(Candidate { plan: closest.plan, score: closest.risk }, candidates)
     :unmeasured(_) => false
   }
 }
@@ -207,8 +197,8 @@ spec fn risk_of(rating: Rating, record: [Report]) -> Chance {
   Chance.of(max(rating.failure_chance, F64(failed) / F64(trials))) else 1.0
 }
 
-spec fn at_risk(rating: Rating, record: [Report]) -> Rating {
-  Rating { plan: rating.plan, failure_chance: risk_of(rating, record) }
+spec fn at_risk(rating: Rating, record: [Report]) -> Candidate {
+  Candidate { plan: rating.plan, score: risk_of(rating, record) }
 }
 
 pub spec fn bears_out(record: [Report], plan: Plan, target: F64) -> Bool {
@@ -226,12 +216,6 @@ pub spec fn count_in_holes(record: [Report]) -> Int {
   if record.size < 2 { return 0 }
   unreported = record[record.size - 1].piece - record[record.size - 2].piece - 1
   count_in_holes(record[..record.size - 1]) + if unreported >= 8 { unreported } else { 0 }
-}
-
-spec fn is_no_worse(a: Rating, b: Rating, target: F64) -> Bool {
-  if a.failure_chance <= target { return b.failure_chance > target or costs_no_more(a, b) }
-  a.failure_chance < b.failure_chance
-    or (a.failure_chance == b.failure_chance and costs_no_more(a, b))
 }
 
 pub proof fn how_a_plan_bears_on_the_advice(

@@ -1,6 +1,7 @@
-// Chooses among the permitted plans.
+// Rates the permitted plans on a channel, and advises by their failure chances.
 
 import ./channel { Chance, Channel }
+import ./choosing { at_chance, best_rated, is_cheapest_adequate, is_safest }
 import ./plans { Limits, Plan, is_permitted }
 import ./ratings { Rating, chance_by_recurrence, in_rating_order, is_in_rating_order, rate }
 
@@ -60,61 +61,18 @@ pub fn Planner.advise(self, channel: Channel?) -> Advice {
     is_right(result, @ratings(known), @target)
   } else {
     result is :unmeasured(cautious) and any rating in @ratings(assumed_channel) {
-      rating.plan == cautious and is_safest(rating, @ratings(assumed_channel))
+      rating.plan == cautious
+        and is_safest(at_chance(rating), @ratings(assumed_channel).map(at_chance))
     }
   }
 
   known = channel else return :unmeasured(@cautious_plan())
-  ratings = @ratings(known)
-  if cheapest_adequate(ratings, @target) is some(cheapest) { return :adequate(cheapest) }
-  :unreachable(safest(ratings))
+  best = best_rated(@ratings(known), @target)
+  if best.failure_chance <= @target { :adequate(best) } else { :unreachable(best) }
 }
 
-internal fn Planner.cautious_plan(self) -> Plan { safest(@ratings(assumed_channel)).plan }
-
-fn cheapest_adequate(ratings: [Rating], target: Chance) -> Rating? {
-  claim if result is some(cheapest) {
-    is_cheapest_adequate(cheapest, ratings, target)
-  } else {
-    every rating in ratings { rating.failure_chance > target }
-  }
-
-  var best: Rating? = none
-  for rating in ratings {
-    if rating.failure_chance > target { continue }
-    if best is some(cheapest) and not is_cheaper(rating, cheapest) { continue }
-    best = rating
-  }
-
-  best
-}
-
-fn safest(ratings: [Rating]) -> Rating {
-  require ratings.size > 0
-
-  claim is_safest(result, ratings)
-
-  var best = ratings[0]
-  for rating in ratings {
-    if is_safer(rating, best) { best = rating }
-  }
-
-  best
-}
-
-internal fn is_safer(a: Rating, b: Rating) -> Bool {
-  a.failure_chance < b.failure_chance or (a.failure_chance == b.failure_chance and is_cheaper(a, b))
-}
-
-// Less overhead wins, and then a shorter delay, a lower failure chance and a shallower depth.
-internal fn is_cheaper(a: Rating, b: Rating) -> Bool {
-  // Cross-multiplying compares the two overheads exactly.
-  a_cost = (a.plan.repair_count * b.plan.block_size, a.plan.pieces_per_group())
-  b_cost = (b.plan.repair_count * a.plan.block_size, b.plan.pieces_per_group())
-  if a_cost != b_cost { return a_cost < b_cost }
-  if a.failure_chance != b.failure_chance { return a.failure_chance < b.failure_chance }
-  a.plan.depth < b.plan.depth
-}
+// Only the safest plans could meet a target of 0, so the best for that target is the safest.
+internal fn Planner.cautious_plan(self) -> Plan { best_rated(@ratings(assumed_channel), 0.0).plan }
 
 // The claims are written in terms of these definitions.
 
@@ -126,34 +84,11 @@ pub spec fn advised_plan(advice: Advice) -> Plan {
 }
 
 pub spec fn is_right(advice: Advice, ratings: [Rating], target: F64) -> Bool {
+  candidates = ratings.map(at_chance)
   match advice {
-    :adequate(cheapest) => is_cheapest_adequate(cheapest, ratings, target)
-    :unreachable(closest) => target < closest.failure_chance and is_safest(closest, ratings)
+    :adequate(cheapest) => is_cheapest_adequate(at_chance(cheapest), candidates, target)
+    :unreachable(closest) =>
+      target < closest.failure_chance and is_safest(at_chance(closest), candidates)
     :unmeasured(_) => false
   }
-}
-
-spec fn is_cheapest_adequate(chosen: Rating, ratings: [Rating], target: F64) -> Bool {
-  ratings.has(chosen) and chosen.failure_chance <= target and every other in ratings {
-    if other.failure_chance <= target { costs_no_more(chosen, other) }
-  }
-}
-
-spec fn is_safest(chosen: Rating, ratings: [Rating]) -> Bool {
-  ratings.has(chosen) and every other in ratings {
-    chosen.failure_chance < other.failure_chance
-      or (chosen.failure_chance == other.failure_chance and costs_no_more(chosen, other))
-  }
-}
-
-// The order of cost that NOTES.md gives. A delay is in proportion to the pieces in a group.
-internal spec fn costs_no_more(a: Rating, b: Rating) -> Bool {
-  extra_overhead = a.plan.repair_count * b.plan.block_size - b.plan.repair_count * a.plan.block_size
-  extra_pieces = a.plan.depth * (a.plan.block_size + a.plan.repair_count)
-    - b.plan.depth * (b.plan.block_size + b.plan.repair_count)
-
-  if extra_overhead != 0 { return extra_overhead < 0 }
-  if extra_pieces != 0 { return extra_pieces < 0 }
-  a.failure_chance < b.failure_chance
-    or (a.failure_chance == b.failure_chance and a.plan.depth <= b.plan.depth)
 }
