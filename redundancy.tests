@@ -1,27 +1,6 @@
 import ./src/simulated { Link }
-
-const limits = Limits {
-  block_sizes: [4, 8, 16],
-  repair_counts: [0, 1, 2, 3, 4, 6, 8],
-  depths: [1, 2, 4, 8, 16],
-  max_overhead_percent: 50,
-  max_delay: 400ms,
-  piece_interval: 1ms,
-}
-
-const readme_limits = Limits {
-  block_sizes: [8, 16, 32],
-  repair_counts: [0, 1, 2, 4, 8, 16],
-  depths: [1, 2, 4, 8],
-  max_overhead_percent: 50,
-  max_delay: 300ms,
-  piece_interval: 1ms,
-}
-
-// The README's link loses the last 3 pieces of each 100.
-fn readme_fate(piece: PieceNumber) -> Fate {
-  if piece % 100 < 97 { :arrived } else { :lost }
-}
+import ./tests/helpers { plan, roomy }
+import ./tests/readme_link { readme_fate, readme_limits, report_readme_link }
 
 fn Tuner.watch(edit self, take link: Link, first: PieceNumber, count: Int) {
   for piece in first..first + count {
@@ -35,23 +14,23 @@ fn Tuner.adequate_plan(self) -> Plan {
 }
 
 test "a new tuner promises nothing" {
-  tuner = Tuner(limits, 0.01)
+  tuner = Tuner(roomy, 0.01)
   expect tuner.channel() is none and tuner.advise() is :unmeasured(_)
 }
 
 test "a new tuner offers the safest plan for a loss of 5% in bursts of about four" {
-  tight = Limits { ..limits, max_delay: each(6ms, 12ms, 24ms, 50ms, 100ms, 400ms) }
+  tight = Limits { ..roomy, max_delay: each(6ms, 12ms, 24ms, 50ms, 100ms, 400ms) }
   ratings = Planner(tight, 0.01).ratings(Channel { loss_rate: 0.05, correlation: 0.75 })
   safest = ratings.min_by(rating => rating.failure_chance) else panic("some plan fits")
   expect Tuner(tight, 0.01).advise() == :unmeasured(safest.plan)
 }
 
 test "limits that leave no plan are refused" {
-  expect Tuner(Limits { ..limits, max_delay: 3ms }, 0.01) fails NoPlanFits {}
+  expect Tuner(Limits { ..roomy, max_delay: 3ms }, 0.01) fails NoPlanFits {}
 }
 
 test "a few lucky pieces don't turn repair off, but a long clean record does" {
-  var tuner = Tuner(limits, 0.001)
+  var tuner = Tuner(roomy, 0.001)
   for piece in 0..100 { tuner.report(piece, :arrived) }
   expect tuner.adequate_plan().repair_count > 0
   for piece in 100..10_000 { tuner.report(piece, :arrived) }
@@ -59,7 +38,7 @@ test "a few lucky pieces don't turn repair off, but a long clean record does" {
 }
 
 test "the advice follows the channel as it gets worse, and as it recovers" {
-  var tuner = Tuner(limits, 0.001, memory: 5_000)
+  var tuner = Tuner(roomy, 0.001, memory: 5_000)
   tuner.watch(Link(1, 0.005, 2.0), 0, 5_000)
   calm = tuner.adequate_plan()
 
@@ -74,7 +53,7 @@ test "the advice follows the channel as it gets worse, and as it recovers" {
 }
 
 test "each report is answered with what became of it" {
-  var tuner = Tuner(limits, 0.001, memory: 2)
+  var tuner = Tuner(roomy, 0.001, memory: 2)
   expect tuner.report(5, :lost) == :recorded
   expect tuner.report(5, :lost) == :repeated
   expect tuner.report(5, :arrived) == :corrected
@@ -84,7 +63,7 @@ test "each report is answered with what became of it" {
 }
 
 test "hearing every report again leaves the advice as it was" {
-  var tuner = Tuner(limits, 0.001, memory: each(500, 5_000))
+  var tuner = Tuner(roomy, 0.001, memory: each(500, 5_000))
   tuner.watch(Link(1, 0.03, 3.0), 0, 2_000)
   (tally, advice) = (tuner.tally(), tuner.advise())
   tuner.watch(Link(1, 0.03, 3.0), 0, 2_000)
@@ -92,14 +71,14 @@ test "hearing every report again leaves the advice as it was" {
 }
 
 test "a tuner remembers 10,000 reports unless it's told otherwise" {
-  var tuner = Tuner(limits, 0.001)
+  var tuner = Tuner(roomy, 0.001)
   tuner.report_span(0, 10_000, [])
   expect tuner.tally() == Tally { arrived: 0, lost: 10_000 } and tuner.fate_of(0) is none
 }
 
 test "the fitted channel comes from all that's remembered" {
   // There are 18 bursts of 1,000 pieces, and then 4 of 500.
-  var tuner = Tuner(limits, 0.001, memory: 200_000)
+  var tuner = Tuner(roomy, 0.001, memory: 200_000)
   for piece in 0..200_000 {
     burst = if piece < 180_000 { 1_000 } else { 500 }
     tuner.report(piece, if (piece / burst) % 10 == 5 { :lost } else { :arrived })
@@ -109,7 +88,7 @@ test "the fitted channel comes from all that's remembered" {
 }
 
 test "a long silence isn't a burst of losses" {
-  var tuner = Tuner(limits, 0.001)
+  var tuner = Tuner(roomy, 0.001)
   for piece in 0..5_000 { tuner.report(piece, :arrived) }
   before = tuner.adequate_plan()
   tuner.report(1_000_000, :arrived)
@@ -117,21 +96,21 @@ test "a long silence isn't a burst of losses" {
 }
 
 test "a span reports the pieces that it doesn't list as lost, and no others" {
-  var tuner = Tuner(limits, 0.001)
+  var tuner = Tuner(roomy, 0.001)
   tuner.report_span(10, 14, [14, 10, 11, 10])
   expect tuner.tally() == Tally { arrived: 3, lost: 2 }
   expect tuner.fate_of(12) == :lost and tuner.fate_of(each(9, 15)) is none
 }
 
 test "a span corrects a loss, but doesn't undo an arrival" {
-  var tuner = Tuner(limits, 0.001)
+  var tuner = Tuner(roomy, 0.001)
   tuner.report_span(0, 2, [0])
   tuner.report_span(0, 3, [1])
   expect [0, 1, 2, 3].map(piece => tuner.fate_of(piece)) == [:arrived, :arrived, :lost, :lost]
 }
 
 test "a span that makes no sense is refused whole" {
-  var tuner = Tuner(limits, 0.001)
+  var tuner = Tuner(roomy, 0.001)
   expect tuner.report_span(5, 4, []) fails :backward
   expect tuner.report_span(0, 4, [0, 1, 5]) fails :arrival_outside(5)
   expect tuner.report_span(0, 4, [0, 7, 1]) fails :arrival_outside(7)
@@ -140,7 +119,7 @@ test "a span that makes no sense is refused whole" {
 }
 
 test "blocks keep their plan when the advice changes" {
-  var tuner = Tuner(limits, 0.001, memory: 5_000)
+  var tuner = Tuner(roomy, 0.001, memory: 5_000)
   tuner.watch(Link(1, 0.005, 2.0), 0, 5_000)
   early = tuner.start_group(tuner.adequate_plan())
 
@@ -155,8 +134,8 @@ test "blocks keep their plan when the advice changes" {
 }
 
 test "finishing a block says whether it was under way" {
-  var tuner = Tuner(limits, 0.001)
-  _ = tuner.start_group(Plan { block_size: 4, repair_count: 1, depth: 2 })
+  var tuner = Tuner(roomy, 0.001)
+  _ = tuner.start_group(plan(4, 1, 2))
   expect not tuner.finish_block(each(-1, 2))
   expect tuner.finish_block(1)
   expect not tuner.finish_block(1)
@@ -164,20 +143,19 @@ test "finishing a block says whether it was under way" {
 
 test "a copy of a tuner gives out the same block numbers, and keeps its own plans" {
   var tuner = Tuner(readme_limits, 0.001)
-  _ = tuner.start_group(Plan { block_size: 8, repair_count: 1, depth: 2 })
+  _ = tuner.start_group(plan(8, 1, 2))
   var other = copy tuner
-  bare = Plan { block_size: 8, repair_count: 0, depth: 1 }
-  repaired = Plan { block_size: 16, repair_count: 2, depth: 1 }
+  bare = plan(8, 0, 1)
+  repaired = plan(16, 2, 1)
   expect tuner.start_group(bare).blocks() == [2]
   expect other.start_group(repaired).blocks() == [2]
   expect tuner.plan_of(2) == bare and other.plan_of(2) == repaired
 }
 
 test "no block starts with a plan that's outside the limits" {
-  var tuner = Tuner(Limits { ..limits, max_delay: 100ms }, 0.001)
-  (block_size, repair_count, depth) = each((4, 3, 1), (16, 0, 8), (5, 0, 1))
-  plan = Plan { block_size, repair_count, depth }
-  expect tuner.start_group(plan) fails NotPermitted { plan: refused } and refused == plan
+  var tuner = Tuner(Limits { ..roomy, max_delay: 100ms }, 0.001)
+  outside = each(plan(4, 3, 1), plan(16, 0, 8), plan(5, 0, 1))
+  expect tuner.start_group(outside) fails NotPermitted { plan: refused } and refused == outside
   expect tuner.plan_of(0) is none
 }
 
@@ -186,7 +164,7 @@ test "each refusal says what was wrong" {
     and "{refusal}" == "no permitted plan fits within the overhead and delay limits"
 
   var tuner = Tuner(readme_limits, 0.001), unmarked = copy tuner
-  expect tuner.start_group(Plan { block_size: 32, repair_count: 8, depth: 8 }) fails refusal
+  expect tuner.start_group(plan(32, 8, 8)) fails refusal
     and "{refusal}" == "the limits don't permit the plan 32+8 at depth 8"
   expect tuner.set_marks(5, 10) fails refusal
     and "{refusal}" == "the settled mark is above the sent mark"
@@ -208,13 +186,13 @@ test "a failure chance allows for the plan's depth" {
   // first.
   (depth, expected) = each((1, 0.15625), (2, 0.109375), (3, 0.0859375), (65_535, 0.0625))
   channel = Channel { loss_rate: 0.25, correlation: 0.5 }
-  chance = failure_chance(channel, Plan { block_size: 1, repair_count: 1, depth })
+  chance = failure_chance(channel, plan(1, 1, depth))
   expect chance.is_near(expected, 1e-15)
 }
 
 test "blocks that are really sent fail about as often as the tuner said" {
   (loss_rate, mean_burst) = each((0.05, 6.0), (0.1, 1.5))
-  var tuner = Tuner(limits, 0.02, memory: 100_000)
+  var tuner = Tuner(roomy, 0.02, memory: 100_000)
   tuner.watch(Link(1, loss_rate, mean_burst), 0, 100_000)
   :adequate(rating) = tuner.advise() else panic("the target should be in reach")
 
@@ -233,7 +211,7 @@ test "blocks that are really sent fail about as often as the tuner said" {
 }
 
 test "a tuner that has reports can't start to take marks" {
-  var tuner = Tuner(limits, 0.001)
+  var tuner = Tuner(roomy, 0.001)
   tuner.report(0, :arrived)
   expect tuner.set_marks(10, 5) fails :after_reports
   expect tuner.set_marks(5, 10) fails :settled_above_sent
@@ -241,7 +219,7 @@ test "a tuner that has reports can't start to take marks" {
 }
 
 test "a refused span doesn't stand in the way of the first marks" {
-  var tuner = Tuner(limits, 0.001)
+  var tuner = Tuner(roomy, 0.001)
   expect tuner.report_span(5, 4, []) fails :backward
   expect tuner.set_marks(0, 0) succeeds
 }
@@ -249,7 +227,7 @@ test "a refused span doesn't stand in the way of the first marks" {
 test "a corrupt span doesn't push out the real reports" {
   var tuner = Tuner(readme_limits, 0.001)
   tuner.set_marks(5_000, 5_000)
-  for piece in 0..5_000 { tuner.report(piece, readme_fate(piece)) }
+  report_readme_link(edit tuner, 0, 5_000)
 
   expect tuner.report_span(5_000, 4_000_000_000, []) fails :not_sent
   expect tuner.report_span(4_990, 5_000, List.filled_by(11, at => 4_990 + at)) fails :not_sent
@@ -264,7 +242,7 @@ test "a corrupt span doesn't push out the real reports" {
 }
 
 test "a span that makes no sense is refused for that, even if it wasn't sent" {
-  var tuner = Tuner(limits, 0.001)
+  var tuner = Tuner(roomy, 0.001)
   tuner.set_marks(3, 3)
   expect tuner.report_span(5, 4, []) fails :backward
   expect tuner.report_span(0, 4, [5]) fails :arrival_outside(5)
@@ -283,7 +261,7 @@ test "losses that are reported long after the arrivals still count" {
   }
 
   expect tuner.tally() == Tally { arrived: 9_700, lost: 300 }
-  expect tuner.adequate_plan() == Plan { block_size: 32, repair_count: 8, depth: 4 }
+  expect tuner.adequate_plan() == plan(32, 8, 4)
   expect tuner.fate_of(29_996) == :arrived and tuner.fate_of(29_999) is none
 }
 
@@ -337,7 +315,7 @@ test "reports that are too far apart to show a burst leave the channel unmeasure
   }
 
   expect tuner.tally() == Tally { arrived: 9_696, lost: 304 } and tuner.channel() is not none
-  expect tuner.advise() == :unmeasured(Plan { block_size: 32, repair_count: 16, depth: 4 })
+  expect tuner.advise() == :unmeasured(plan(32, 16, 4))
 }
 
 type NearbyPiece = Int where 0 <= it < 60

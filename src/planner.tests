@@ -1,13 +1,5 @@
+import ../tests/helpers { roomy }
 import ./ratings { failure_chance }
-
-const roomy = Limits {
-  block_sizes: [4, 8, 16],
-  repair_counts: [0, 1, 2, 3, 4, 6, 8],
-  depths: [1, 2, 4, 8, 16],
-  max_overhead_percent: 50,
-  max_delay: 400ms,
-  piece_interval: 1ms,
-}
 
 const bursty = Channel { loss_rate: 0.02, correlation: 0.7 }
 

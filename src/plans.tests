@@ -1,3 +1,5 @@
+import ../tests/helpers { plan }
+
 fn limits(max_overhead_percent: Percent, max_delay: Duration) -> Limits {
   Limits {
     block_sizes: [4, 10],
@@ -7,10 +9,6 @@ fn limits(max_overhead_percent: Percent, max_delay: Duration) -> Limits {
     max_delay,
     piece_interval: 1ms,
   }
-}
-
-fn plan(block_size: BlockSize, repair_count: RepairCount, depth: Depth) -> Plan {
-  Plan { block_size, repair_count, depth }
 }
 
 expect plan(10, 3, 2).overhead() == 0.3

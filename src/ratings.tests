@@ -1,6 +1,4 @@
-fn plan(block_size: Int, repair_count: Int, depth: Int) -> Plan {
-  Plan { block_size, repair_count, depth }
-}
+import ../tests/helpers { plan }
 
 fn is_close(a: F64, b: F64) -> Bool { (a - b).abs() <= 1e-11 * b }
 

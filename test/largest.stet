@@ -1,6 +1,7 @@
 // Runs the built package on a wide choice of plans and a long history.
 import random
 import redundancy { Channel, Limits, Plan, Planner, Replay, Tally, Tuner }
+import ../tests/readme_link { lost_if, readme_limits, report_readme_link }
 
 const wide = Limits {
   block_sizes: List.filled_by(255, at => at + 1),
@@ -23,9 +24,7 @@ fn choose_among_two_million_plans() {
 fn learn_from_a_million_reports() {
   var tuner = Tuner(Limits { ..wide, depths: [8] }, 0.001, memory: 1_000_000)
   for _ in 0..2 {
-    for piece in reverse 0..2_000_000 {
-      tuner.report(piece, if piece % 100 < 95 { :arrived } else { :lost })
-    }
+    for piece in reverse 0..2_000_000 { tuner.report(piece, lost_if(piece % 100 >= 95)) }
   }
 
   if tuner.tally().lost != 50_000 { panic("the tally is {tuner.tally()}") }
@@ -90,21 +89,11 @@ fn settle_drawn_spans(seed: Int) {
   if time >= 1s { panic("with seed {seed}, settling took {time}") }
 }
 
-const readme_limits = Limits {
-  block_sizes: [8, 16, 32],
-  repair_counts: [0, 1, 2, 4, 8, 16],
-  depths: [1, 2, 4, 8],
-  max_overhead_percent: 50,
-  max_delay: 300ms,
-  piece_interval: 1ms,
-}
-
 // The outage ruins plans that the fit calls adequate, so many of them have to be replayed.
 fn tuner_with_an_outage(limits: Limits) -> Tuner {
   var tuner = Tuner(limits, 0.001, memory: 300_000)
   for piece in 0..300_000 {
-    is_lost = piece % 100 == 99 or 5_000 <= piece < 5_400
-    tuner.report(piece, if is_lost { :lost } else { :arrived })
+    tuner.report(piece, lost_if(piece % 100 == 99 or 5_000 <= piece < 5_400))
   }
 
   tuner
@@ -125,9 +114,7 @@ fn check_advice_on_300_000_reports() {
 // Replaying every one of these plans would take minutes.
 fn check_two_million_plans() {
   var tuner = Tuner(wide, 0.001)
-  for piece in 0..10_000 {
-    tuner.report(piece, if piece % 100 < 97 { :arrived } else { :lost })
-  }
+  report_readme_link(edit tuner, 0, 10_000)
 
   start = Clock.monotonic()
   advice = tuner.advise_checked()
@@ -158,9 +145,7 @@ fn check_two_million_plans_on_300_000_reports() {
 fn change_the_memory_of_300_000_reports() {
   var tuner = Tuner(readme_limits, 0.001, memory: 300_000)
   tuner.set_marks(600_000, 300_000)
-  for piece in 0..600_000 {
-    tuner.report(piece, if piece % 100 < 97 { :arrived } else { :lost })
-  }
+  report_readme_link(edit tuner, 0, 600_000)
 
   start = Clock.monotonic()
   tuner.set_memory(1)

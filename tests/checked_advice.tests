@@ -1,6 +1,7 @@
-import redundancy { CheckedAdvice, CheckedRating, Fate, Limits, Planner, Rating, Tally, Tuner }
-import ./examples { counts, lost_if, plan_of, readme_fate, readme_limits, summary }
+import redundancy { CheckedAdvice, CheckedRating, Fate, Limits, Rating, Tally, Tuner }
+import ./helpers { counts, plan, summary }
 import ./plain_replay { plain_replay }
+import ./readme_link { lost_if, readme_fate, readme_limits, report_readme_link }
 
 test "an unmeasured channel gets the same cautious plan" {
   var tuner = Tuner(readme_limits, 0.001)
@@ -12,7 +13,7 @@ test "an unmeasured channel gets the same cautious plan" {
 
 test "a plan is confirmed once one ruined group would be within the target" {
   var tuner = Tuner(readme_limits, 0.001, memory: 200_000)
-  for piece in 0..=160_154 { tuner.report(piece, readme_fate(piece)) }
+  report_readme_link(edit tuner, 0, 160_155)
   expect summary(tuner) == "provisional: 32+8 at depth 4, (159999, 0, 0)"
   tuner.report(160_155, :arrived)
   expect summary(tuner) == "confirmed: 32+8 at depth 4, (160000, 0, 0)"
@@ -20,7 +21,7 @@ test "a plan is confirmed once one ruined group would be within the target" {
 
 test "the default memory is too short to confirm it" {
   var tuner = Tuner(readme_limits, 0.001)
-  for piece in 0..=160_154 { tuner.report(piece, readme_fate(piece)) }
+  report_readme_link(edit tuner, 0, 160_155)
   tuner.report(160_155, :arrived)
   expect summary(tuner) == "provisional: 32+8 at depth 4, (9844, 0, 0)"
 }
@@ -31,10 +32,10 @@ test "bursts that lose only some pieces get a stronger plan than the fit asks fo
     tuner.report(piece, lost_if(piece % 1_000 >= 970 and (piece % 1_000 - 970) % 3 == 0))
   }
 
-  expect tuner.advise() is :adequate(weak) and weak.plan == plan_of(16, 2, 1)
-  expect tuner.replay(plan_of(16, 2, 1)) == counts(193_392, 6_591, 0)
+  expect tuner.advise() is :adequate(weak) and weak.plan == plan(16, 2, 1)
+  expect tuner.replay(plan(16, 2, 1)) == counts(193_392, 6_591, 0)
   :confirmed(strong) = tuner.advise_checked() else panic("{summary(tuner)}")
-  expect strong.plan == plan_of(32, 4, 4) and strong.replay == counts(199_860, 0, 0)
+  expect strong.plan == plan(32, 4, 4) and strong.replay == counts(199_860, 0, 0)
   expect strong.risk == strong.failure_chance and strong.risk.is_near(0.000029, 0.0000005)
 }
 
@@ -44,10 +45,10 @@ test "an outage that the fit smooths over makes the target unreachable" {
     tuner.report(piece, lost_if(piece % 100 == 99 or 5_000 <= piece < 5_400))
   }
 
-  expect tuner.advise() is :adequate(hopeful) and hopeful.plan == plan_of(32, 16, 4)
-  expect tuner.replay(plan_of(32, 16, 4)) == counts(9_349, 463, 0)
+  expect tuner.advise() is :adequate(hopeful) and hopeful.plan == plan(32, 16, 4)
+  expect tuner.replay(plan(32, 16, 4)) == counts(9_349, 463, 0)
   :unreachable(closest) = tuner.advise_checked() else panic("{summary(tuner)}")
-  expect closest.plan == plan_of(8, 4, 2) and closest.replay == counts(9_571, 407, 0)
+  expect closest.plan == plan(8, 4, 2) and closest.replay == counts(9_571, 407, 0)
   expect closest.failure_chance.is_near(0.0347, 0.00005) and closest.risk == 407.0 / 9_978.0
 }
 
@@ -147,7 +148,7 @@ test "a share of failed trials that equals the target meets it" {
 test "a target of 0 is unreachable even on a clean record, in both kinds of advice" {
   var tuner = Tuner(readme_limits, 0.0)
   for piece in 0..10_000 { tuner.report(piece, :arrived) }
-  expect tuner.advise() is :unreachable(closest) and closest.plan == plan_of(16, 8, 8)
+  expect tuner.advise() is :unreachable(closest) and closest.plan == plan(16, 8, 8)
   expect summary(tuner) == "unreachable: 16+8 at depth 8, (9816, 0, 0)"
 }
 
@@ -163,9 +164,9 @@ test "of two plans with the same overhead and delay, the one that fails in repla
 
   var tuner = Tuner(limits, 0.01)
   for piece in 0..10_000 { tuner.report(piece, lost_if(piece % 200 is 196 | 198)) }
-  expect tuner.advise() is :adequate(weak) and weak.plan == plan_of(8, 1, 1)
+  expect tuner.advise() is :adequate(weak) and weak.plan == plan(8, 1, 1)
   expect summary(tuner) == "confirmed: 8+2 at depth 1, (9991, 0, 0)"
-  expect tuner.replay(plan_of(4, 1, 2)) == counts(9_795, 197, 0)
+  expect tuner.replay(plan(4, 1, 2)) == counts(9_795, 197, 0)
 }
 
 // Replays every plan slowly, and sorts them all.

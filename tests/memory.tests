@@ -1,5 +1,6 @@
 import redundancy { Tally, Tuner }
-import ./examples { counts, lost_if, plan_of, readme_fate, readme_limits, summary }
+import ./helpers { counts, plan, summary }
+import ./readme_link { lost_if, readme_limits, report_readme_link }
 
 fn tally_of(arrived: Int, lost: Int) -> Tally { Tally { arrived, lost } }
 
@@ -8,7 +9,7 @@ test "lowering the memory forgets the lowest reports at once" {
   for piece in 0..10 { tuner.report(piece, lost_if(piece is 3 | 4)) }
   tuner.set_memory(6)
   expect tuner.memory() == 6 and tuner.tally() == tally_of(5, 1) and tuner.fate_of(3) is none
-  expect tuner.replay(plan_of(2, 1, 1)) == counts(4, 0, 0)
+  expect tuner.replay(plan(2, 1, 1)) == counts(4, 0, 0)
   expect tuner.report(3, :arrived) == :too_old
   expect tuner.report(4, :arrived) == :corrected
   expect tuner.tally() == tally_of(6, 0)
@@ -49,11 +50,11 @@ test "waiting reports come under the memory that there is when they settle" {
 test "raising the memory lets a plan be confirmed" {
   var tuner = Tuner(readme_limits, 0.001)
   expect tuner.memory() == 10_000
-  for piece in 0..200_000 { tuner.report(piece, readme_fate(piece)) }
+  report_readme_link(edit tuner, 0, 200_000)
   tuner.set_memory(200_000)
   expect tuner.tally() == tally_of(9_700, 300)
   expect summary(tuner) == "provisional: 32+8 at depth 4, (9844, 0, 0)"
-  for piece in 200_000..=350_154 { tuner.report(piece, readme_fate(piece)) }
+  report_readme_link(edit tuner, 200_000, 350_155)
   expect summary(tuner) == "provisional: 32+8 at depth 4, (159999, 0, 0)"
   tuner.report(350_155, :arrived)
   expect summary(tuner) == "confirmed: 32+8 at depth 4, (160000, 0, 0)"
@@ -61,24 +62,24 @@ test "raising the memory lets a plan be confirmed" {
 
 test "lowering the memory follows a better link, and leaves the blocks under way alone" {
   var tuner = Tuner(readme_limits, 0.001, memory: 300_000)
-  for piece in 0..290_000 { tuner.report(piece, readme_fate(piece)) }
+  report_readme_link(edit tuner, 0, 290_000)
   for piece in 290_000..300_000 { tuner.report(piece, lost_if(piece % 1_000 == 999)) }
   :confirmed(before) = tuner.advise_checked() else panic("{summary(tuner)}")
-  expect before.plan == plan_of(32, 8, 4)
+  expect before.plan == plan(32, 8, 4)
 
   _ = tuner.start_group(before.plan)
   tuner.set_memory(10_000)
   expect tuner.tally() == tally_of(9_990, 10)
   expect summary(tuner) == "provisional: 32+1 at depth 2, (9936, 0, 0)"
-  for block in 0..4 { expect tuner.plan_of(block) == plan_of(32, 8, 4) }
-  expect tuner.start_group(plan_of(32, 1, 2)).first_block == 4
+  for block in 0..4 { expect tuner.plan_of(block) == plan(32, 8, 4) }
+  expect tuner.start_group(plan(32, 1, 2)).first_block == 4
 }
 
 test "a memory that's lowered for a while, and raised with each report, comes to a better link's plan" {
   changed_at = 300_000
   var tuner = Tuner(readme_limits, 0.001, memory: 300_000)
   tuner.set_marks(changed_at, changed_at)
-  for piece in 0..changed_at { tuner.report(piece, readme_fate(piece)) }
+  report_readme_link(edit tuner, 0, changed_at)
 
   tuner.set_memory(10_000)
   for piece in changed_at..370_000 {
@@ -99,8 +100,8 @@ test "lowering the memory can leave the channel unmeasured" {
   for piece in [0, 1, 20, 40] { tuner.report(piece, :arrived) }
   for memory in [3, 10_000] {
     tuner.set_memory(memory)
-    expect tuner.advise() == :unmeasured(plan_of(32, 16, 4))
-    expect tuner.advise_checked() == :unmeasured(plan_of(32, 16, 4))
+    expect tuner.advise() == :unmeasured(plan(32, 16, 4))
+    expect tuner.advise_checked() == :unmeasured(plan(32, 16, 4))
   }
 
   tuner.report(41, :arrived)
@@ -152,7 +153,7 @@ test "a long move of the settled mark makes just the pieces that didn't fit too 
 
 test "without marks, the false losses of a corrupt span stay, even in a raised memory" {
   var tuner = Tuner(readme_limits, 0.001)
-  for piece in 0..10_000 { tuner.report(piece, readme_fate(piece)) }
+  report_readme_link(edit tuner, 0, 10_000)
   tuner.report_span(1_000_000_000_000, 1_000_000_009_999, [])
   expect tuner.tally() == tally_of(0, 10_000)
   expect tuner.report(10_000, :arrived) == :too_old

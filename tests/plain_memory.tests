@@ -1,7 +1,7 @@
 // Compares a tuner whose memory changes with a plain model, which lists every piece that it forgot.
 
 import redundancy { Fate, Receipt, Tally, Tuner }
-import ./examples { lost_if, readme_limits }
+import ./readme_link { lost_if, readme_limits }
 
 const piece_count = 12
 

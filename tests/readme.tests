@@ -2,7 +2,8 @@
 
 import redundancy { Fate, Limits, PieceNumber, Tally, Tuner }
 import system { FakeLog, FakeStdout }
-import ./examples { lost_if, readme_fate, readme_limits, summary }
+import ./helpers { summary }
+import ./readme_link { lost_if, readme_fate, readme_limits, report_readme_link }
 
 // Of a deadline of 500 ms, this is what's left once a group has had 300 ms to be sent.
 const max_transit = 200ms
@@ -90,7 +91,7 @@ test "the README's code is the code that's tested here" {
 fn tuner_on_readme_link() -> Tuner {
   var tuner = Tuner(readme_limits, 0.001, memory: 300_000)
   tuner.set_marks(300_000, 300_000)
-  for piece in 0..300_000 { tuner.report(piece, readme_fate(piece)) }
+  report_readme_link(edit tuner, 0, 300_000)
   tuner
 }
 
@@ -258,7 +259,7 @@ test "after a change of route, no advice rests on the old one, whatever is still
 test "an old route that ended in silence leaves no hole" {
   var tuner = Tuner(readme_limits, 0.001, memory: 300_000)
   tuner.set_marks(300_000, 290_000)
-  for piece in 0..295_000 { tuner.report(piece, readme_fate(piece)) }
+  report_readme_link(edit tuner, 0, 295_000)
   steps =
     batches(100_000, each(Order.all), each(false, true), piece => lost_if(piece % 1_000 == 999))
   change_route(edit tuner, 300_000, 400_000, steps)

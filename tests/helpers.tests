@@ -1,24 +1,17 @@
-// The README's limits and link, and short ways to write plans, counts and checked advice.
+// Limits with room for many plans, and short ways to write plans, counts and checked advice.
 
-import redundancy { BlockSize, Depth, Fate, Limits, PieceNumber, Plan, RepairCount, Replay, Tuner }
+import redundancy { BlockSize, Depth, Limits, Plan, RepairCount, Replay, Tuner }
 
-pub const readme_limits = Limits {
-  block_sizes: [8, 16, 32],
-  repair_counts: [0, 1, 2, 4, 8, 16],
-  depths: [1, 2, 4, 8],
+pub const roomy = Limits {
+  block_sizes: [4, 8, 16],
+  repair_counts: [0, 1, 2, 3, 4, 6, 8],
+  depths: [1, 2, 4, 8, 16],
   max_overhead_percent: 50,
-  max_delay: 300ms,
+  max_delay: 400ms,
   piece_interval: 1ms,
 }
 
-// The README's link loses the last 3 pieces of each 100.
-pub fn readme_fate(piece: PieceNumber) -> Fate { lost_if(piece % 100 >= 97) }
-
-pub fn lost_if(is_lost: Bool) -> Fate {
-  if is_lost { :lost } else { :arrived }
-}
-
-pub fn plan_of(block_size: BlockSize, repair_count: RepairCount, depth: Depth) -> Plan {
+pub fn plan(block_size: BlockSize, repair_count: RepairCount, depth: Depth) -> Plan {
   Plan { block_size, repair_count, depth }
 }
 
