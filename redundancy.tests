@@ -1,6 +1,6 @@
 import ./src/simulated { Link }
-import ./tests/helpers { plan, roomy }
-import ./tests/readme_link { readme_fate, readme_limits, report_readme_link }
+import ./tests/helpers { plan, roomy, tally_of }
+import ./tests/readme_link { readme_limits }
 
 fn Tuner.watch(edit self, take link: Link, first: PieceNumber, count: Int) {
   for piece in first..first + count {
@@ -73,7 +73,7 @@ test "hearing every report again leaves the advice as it was" {
 test "a tuner remembers 10,000 reports unless it's told otherwise" {
   var tuner = Tuner(roomy, 0.001)
   tuner.report_span(0, 10_000, [])
-  expect tuner.tally() == Tally { arrived: 0, lost: 10_000 } and tuner.fate_of(0) is none
+  expect tuner.tally() == tally_of(0, 10_000) and tuner.fate_of(0) is none
 }
 
 test "the fitted channel comes from all that's remembered" {
@@ -92,13 +92,13 @@ test "a long silence isn't a burst of losses" {
   for piece in 0..5_000 { tuner.report(piece, :arrived) }
   before = tuner.adequate_plan()
   tuner.report(1_000_000, :arrived)
-  expect tuner.tally() == Tally { arrived: 5_001, lost: 0 } and tuner.adequate_plan() == before
+  expect tuner.tally() == tally_of(5_001, 0) and tuner.adequate_plan() == before
 }
 
 test "a span reports the pieces that it doesn't list as lost, and no others" {
   var tuner = Tuner(roomy, 0.001)
   tuner.report_span(10, 14, [14, 10, 11, 10])
-  expect tuner.tally() == Tally { arrived: 3, lost: 2 }
+  expect tuner.tally() == tally_of(3, 2)
   expect tuner.fate_of(12) == :lost and tuner.fate_of(each(9, 15)) is none
 }
 
@@ -210,111 +210,13 @@ test "blocks that are really sent fail about as often as the tuner said" {
   expect (F64(failed) / F64(sent)).is_near(rating.failure_chance, 0.25 * rating.failure_chance)
 }
 
-test "a tuner that has reports can't start to take marks" {
-  var tuner = Tuner(roomy, 0.001)
-  tuner.report(0, :arrived)
-  expect tuner.set_marks(10, 5) fails :after_reports
-  expect tuner.set_marks(5, 10) fails :settled_above_sent
-  expect tuner.report(1_000_000, :arrived) == :recorded
-}
-
-test "a refused span doesn't stand in the way of the first marks" {
-  var tuner = Tuner(roomy, 0.001)
-  expect tuner.report_span(5, 4, []) fails :backward
-  expect tuner.set_marks(0, 0) succeeds
-}
-
-test "a corrupt span doesn't push out the real reports" {
-  var tuner = Tuner(readme_limits, 0.001)
-  tuner.set_marks(5_000, 5_000)
-  report_readme_link(edit tuner, 0, 5_000)
-
-  expect tuner.report_span(5_000, 4_000_000_000, []) fails :not_sent
-  expect tuner.report_span(4_990, 5_000, List.filled_by(11, at => 4_990 + at)) fails :not_sent
-  expect tuner.report(5_000, :arrived) == :not_sent
-  expect tuner.tally() == Tally { arrived: 4_850, lost: 150 }
-
-  tuner.set_marks(5_001, 5_000)
-  expect tuner.report(5_000, :arrived) == :recorded
-  expect tuner.tally() == Tally { arrived: 4_850, lost: 150 }
-  tuner.set_marks(5_001, 5_001)
-  expect tuner.tally() == Tally { arrived: 4_851, lost: 150 }
-}
-
-test "a span that makes no sense is refused for that, even if it wasn't sent" {
-  var tuner = Tuner(roomy, 0.001)
-  tuner.set_marks(3, 3)
-  expect tuner.report_span(5, 4, []) fails :backward
-  expect tuner.report_span(0, 4, [5]) fails :arrival_outside(5)
-  expect tuner.report_span(0, 2, [3]) fails :arrival_outside(3)
-}
-
-test "losses that are reported long after the arrivals still count" {
-  var tuner = Tuner(readme_limits, 0.001)
-  tuner.set_marks(30_000, 19_000)
-  for piece in 0..30_000 {
-    if readme_fate(piece) is :arrived { tuner.report(piece, :arrived) }
-  }
-
-  for piece in 0..19_000 {
-    if readme_fate(piece) is :lost { tuner.report(piece, :lost) }
-  }
-
-  expect tuner.tally() == Tally { arrived: 9_700, lost: 300 }
-  expect tuner.adequate_plan() == plan(32, 8, 4)
-  expect tuner.fate_of(29_996) == :arrived and tuner.fate_of(29_999) is none
-}
-
-test "a span may lie on both sides of the settled mark" {
-  var tuner = Tuner(readme_limits, 0.001, memory: 3)
-  tuner.set_marks(10, 4)
-  tuner.report_span(0, 7, [0, 2, 3, 4, 6, 7])
-  expect tuner.tally() == Tally { arrived: 2, lost: 1 }
-  expect tuner.fate_of(0) is none and tuner.fate_of(5) == :lost
-  expect tuner.report(5, :arrived) == :corrected
-  expect tuner.report(5, :arrived) == :repeated
-
-  tuner.set_marks(10, 10)
-  expect tuner.tally() == Tally { arrived: 3, lost: 0 }
-  expect tuner.fate_of(8) is none and tuner.fate_of(9) is none
-  expect tuner.report(4, :arrived) == :too_old
-  expect tuner.report(8, :lost) == :recorded
-  expect tuner.tally() == Tally { arrived: 2, lost: 1 }
-}
-
-test "reports go by the highest marks that were accepted" {
-  var tuner = Tuner(readme_limits, 0.001)
-  tuner.set_marks(100, 50)
-  tuner.set_marks(80, 60)
-  expect tuner.report(99, :arrived) == :recorded
-  expect tuner.set_marks(200, 201) fails :settled_above_sent
-  expect tuner.report(100, :arrived) == :not_sent
-
-  tuner.set_marks(120, 10)
-  for piece in [59, 60, 119] { expect tuner.report(piece, :lost) == :recorded }
-  expect tuner.tally() == Tally { arrived: 0, lost: 1 }
-}
-
-test "a vast span can wait, and be settled a part at a time" {
-  top = Int.max_value()
-  var tuner = Tuner(readme_limits, 0.001, memory: 100)
-  tuner.set_marks(top, 0)
-  tuner.report_span(0, top - 1, [top - 1, 5])
-  expect tuner.channel() is none and tuner.fate_of(4_000_000_000) == :lost
-  tuner.set_marks(top, 10)
-  expect tuner.tally() == Tally { arrived: 1, lost: 9 }
-  tuner.set_marks(top, top)
-  expect tuner.tally() == Tally { arrived: 1, lost: 99 }
-  expect tuner.report(top, :lost) == :not_sent
-}
-
 test "reports that are too far apart to show a burst leave the channel unmeasured" {
   var tuner = Tuner(readme_limits, 0.001)
   for piece in 0..1_000_000 by 100 {
     tuner.report(piece, if piece % 3_300 == 0 { :lost } else { :arrived })
   }
 
-  expect tuner.tally() == Tally { arrived: 9_696, lost: 304 } and tuner.channel() is not none
+  expect tuner.tally() == tally_of(9_696, 304) and tuner.channel() is not none
   expect tuner.advise() == :unmeasured(plan(32, 16, 4))
 }
 
@@ -353,13 +255,4 @@ test "two reports measure the channel if they're at most 8 pieces apart" {
   expect tuner.advise() is :unmeasured(_)
   closer.report(8, :arrived)
   expect closer.advise() is :unreachable(_)
-}
-
-test "a report that's waiting doesn't measure the channel" {
-  var tuner = Tuner(readme_limits, 0.001)
-  tuner.set_marks(10, 8)
-  for piece in [0, 8] { tuner.report(piece, :arrived) }
-  expect tuner.advise() is :unmeasured(_)
-  tuner.set_marks(10, 9)
-  expect tuner.advise() is :unreachable(_)
 }

@@ -1,6 +1,6 @@
-// Limits with room for many plans, and short ways to write plans, counts and checked advice.
+// Two sets of limits, and short ways to write plans, counts and checked advice.
 
-import redundancy { BlockSize, Depth, Limits, Plan, RepairCount, Replay, Tuner }
+import redundancy { BlockSize, Depth, Limits, Plan, RepairCount, Replay, Tally, Tuner }
 
 pub const roomy = Limits {
   block_sizes: [4, 8, 16],
@@ -11,9 +11,21 @@ pub const roomy = Limits {
   piece_interval: 1ms,
 }
 
+// Several of these plans have the same overhead and delay, so that ties come up.
+pub const small_limits = Limits {
+  block_sizes: [1, 2, 4],
+  repair_counts: [0, 1, 2],
+  depths: [1, 2, 4],
+  max_overhead_percent: 100,
+  max_delay: 12ms,
+  piece_interval: 1ms,
+}
+
 pub fn plan(block_size: BlockSize, repair_count: RepairCount, depth: Depth) -> Plan {
   Plan { block_size, repair_count, depth }
 }
+
+pub fn tally_of(arrived: Int, lost: Int) -> Tally { Tally { arrived, lost } }
 
 pub fn counts(survived: Size, failed: Size, undecided: Size) -> Replay {
   Replay { survived, failed, undecided }

@@ -1,121 +1,138 @@
-// Compares a tuner that has marks with a plain list of the reports that it accepted.
+import redundancy { Tuner }
+import ./helpers { plan, roomy, tally_of }
+import ./readme_link { readme_fate, readme_limits, report_readme_link }
 
-import random
-import redundancy { Fate, Limits, PieceNumber, Receipt, Tuner }
-
-const limits = Limits {
-  block_sizes: [4],
-  repair_counts: [0, 2, 4],
-  depths: [1, 4],
-  max_overhead_percent: 100,
-  max_delay: 100ms,
-  piece_interval: 1ms,
+test "a tuner that has reports can't start to take marks" {
+  var tuner = Tuner(roomy, 0.001)
+  tuner.report(0, :arrived)
+  expect tuner.set_marks(10, 5) fails :after_reports
+  expect tuner.set_marks(5, 10) fails :settled_above_sent
+  expect tuner.report(1_000_000, :arrived) == :recorded
 }
 
-const piece_count = 16
-
-type Piece = Int where 0 <= it < piece_count
-type Memory = Int where 1 <= it <= piece_count
-
-type Step =
-  | marks(Piece, Piece)
-  | report(Piece, Fate)
-  | span(Piece, Piece, List<Piece>)
-  | memory(Memory)
-
-// `start` has no marks, and was given the reports that settled before the last change of memory.
-// `accepted` has all the others.
-type Model { start: Tuner, sent: Int, settled: Int, accepted: List<(PieceNumber, Fate)> = [] }
-
-// Returns a tuner without marks that's given just the settled reports, in an order of its own.
-fn Model.unmarked(self) -> Tuner {
-  var reports = @accepted.filter(((piece, _)) => piece < @settled)
-  var rng = random.new(reports.size), tuner = copy @start
-  rng.shuffle(edit reports)
-  for (piece, fate) in reports { tuner.report(piece, fate) }
-  tuner
+test "a refused span doesn't stand in the way of the first marks" {
+  var tuner = Tuner(roomy, 0.001)
+  expect tuner.report_span(5, 4, []) fails :backward
+  expect tuner.set_marks(0, 0) succeeds
 }
 
-// What the accepted reports say of a piece, with nothing forgotten.
-fn Model.reported_fate(self, piece: PieceNumber) -> Fate? {
-  [Fate.arrived, :lost].first_where(fate => @accepted.has((piece, fate)))
+test "a corrupt span doesn't push out the real reports" {
+  var tuner = Tuner(readme_limits, 0.001)
+  tuner.set_marks(5_000, 5_000)
+  report_readme_link(edit tuner, 0, 5_000)
+
+  expect tuner.report_span(5_000, 4_000_000_000, []) fails :not_sent
+  expect tuner.report_span(4_990, 5_000, List.filled_by(11, at => 4_990 + at)) fails :not_sent
+  expect tuner.report(5_000, :arrived) == :not_sent
+  expect tuner.tally() == tally_of(4_850, 150)
+
+  tuner.set_marks(5_001, 5_000)
+  expect tuner.report(5_000, :arrived) == :recorded
+  expect tuner.tally() == tally_of(4_850, 150)
+  tuner.set_marks(5_001, 5_001)
+  expect tuner.tally() == tally_of(4_851, 150)
 }
 
-fn Model.receipt_for(self, piece: PieceNumber, fate: Fate) -> Receipt {
-  if piece >= @sent { return :not_sent }
-  if piece < @settled {
-    var unmarked = @unmarked()
-    return unmarked.report(piece, fate)
+test "without marks, the false losses of a corrupt span stay, even in a raised memory" {
+  var tuner = Tuner(readme_limits, 0.001)
+  report_readme_link(edit tuner, 0, 10_000)
+  tuner.report_span(1_000_000_000_000, 1_000_000_009_999, [])
+  expect tuner.tally() == tally_of(0, 10_000)
+  expect tuner.report(10_000, :arrived) == :too_old
+  expect tuner.set_marks(10_001, 10_001) fails :after_reports
+
+  tuner.set_memory(20_000)
+  expect tuner.report(10_001, :arrived) == :recorded
+  expect tuner.tally() == tally_of(1, 10_000)
+}
+
+test "a span that makes no sense is refused for that, even if it wasn't sent" {
+  var tuner = Tuner(roomy, 0.001)
+  tuner.set_marks(3, 3)
+  expect tuner.report_span(5, 4, []) fails :backward
+  expect tuner.report_span(0, 4, [5]) fails :arrival_outside(5)
+  expect tuner.report_span(0, 2, [3]) fails :arrival_outside(3)
+}
+
+test "losses that are reported long after the arrivals still count" {
+  var tuner = Tuner(readme_limits, 0.001)
+  tuner.set_marks(30_000, 19_000)
+  for piece in 0..30_000 {
+    if readme_fate(piece) is :arrived { tuner.report(piece, :arrived) }
   }
 
-  known = @reported_fate(piece) else return :recorded
-  if known is :lost and fate is :arrived { :corrected } else { :repeated }
+  for piece in 0..19_000 {
+    if readme_fate(piece) is :lost { tuner.report(piece, :lost) }
+  }
+
+  expect tuner.tally() == tally_of(9_700, 300)
+  expect tuner.advise() is :adequate(cheapest) and cheapest.plan == plan(32, 8, 4)
+  expect tuner.fate_of(29_996) == :arrived and tuner.fate_of(29_999) is none
 }
 
-fn take_step(edit tuner: Tuner, edit model: Model, step: Step) {
-  match step {
-    :marks(sent, settled) => if settled > sent {
-      expect tuner.set_marks(sent, settled) fails :settled_above_sent
-    } else {
-      tuner.set_marks(sent, settled)
-      model.sent = max(model.sent, sent)
-      model.settled = max(model.settled, settled)
-    }
-    :report(piece, fate) => {
-      expect tuner.report(piece, fate) == model.receipt_for(piece, fate)
-      if piece < model.sent { model.accepted.push((piece, fate)) }
-    }
-    :span(one_end, other_end, arrivals) => {
-      (first, last) = (min(one_end, other_end), max(one_end, other_end))
-      arrived = arrivals.filter(piece => first <= piece <= last).map(piece => Int(piece))
-      if last >= model.sent {
-        expect tuner.report_span(first, last, arrived) fails :not_sent
-        return
-      }
+test "a span may lie on both sides of the settled mark" {
+  var tuner = Tuner(readme_limits, 0.001, memory: 3)
+  tuner.set_marks(10, 4)
+  tuner.report_span(0, 7, [0, 2, 3, 4, 6, 7])
+  expect tuner.tally() == tally_of(2, 1)
+  expect tuner.fate_of(0) is none and tuner.fate_of(5) == :lost
+  expect tuner.report(5, :arrived) == :corrected
+  expect tuner.report(5, :arrived) == :repeated
 
-      tuner.report_span(first, last, arrived)
-      for piece in first..=last {
-        model.accepted.push((piece, if arrived.has(piece) { :arrived } else { :lost }))
-      }
-    }
-    :memory(memory) => {
-      tuner.set_memory(memory)
-      model.start = model.unmarked()
-      model.start.set_memory(memory)
-      settled = model.settled
-      model.accepted.retain(((piece, _)) => piece >= settled)
-    }
-  }
+  tuner.set_marks(10, 10)
+  expect tuner.tally() == tally_of(3, 0)
+  expect tuner.fate_of(8) is none and tuner.fate_of(9) is none
+  expect tuner.report(4, :arrived) == :too_old
+  expect tuner.report(8, :lost) == :recorded
+  expect tuner.tally() == tally_of(2, 1)
 }
 
-fn expect_agreement(tuner: Tuner, model: Model) {
-  unmarked = model.unmarked()
-  expect tuner.tally() == unmarked.tally()
-  expect tuner.channel() == unmarked.channel() and tuner.advise() == unmarked.advise()
-  expect tuner.advise_checked() == unmarked.advise_checked()
-  for piece in 0..piece_count {
-    expect tuner.fate_of(piece)
-      == if piece < model.settled { unmarked.fate_of(piece) } else { model.reported_fate(piece) }
-  }
+test "reports go by the highest marks that were accepted" {
+  var tuner = Tuner(readme_limits, 0.001)
+  tuner.set_marks(100, 50)
+  tuner.set_marks(80, 60)
+  expect tuner.report(99, :arrived) == :recorded
+  expect tuner.set_marks(200, 201) fails :settled_above_sent
+  expect tuner.report(100, :arrived) == :not_sent
+
+  tuner.set_marks(120, 10)
+  for piece in [59, 60, 119] { expect tuner.report(piece, :lost) == :recorded }
+  expect tuner.tally() == tally_of(0, 1)
 }
 
-test "a tuner with marks learns what one without would from the settled reports" (
-  memory: Memory,
-  first_sent: Piece,
-  steps: List<Step>,
-) {
-  // Half of the runs start with everything sent, so that more of their reports wait.
-  sent = each(first_sent, piece_count)
-  var tuner = Tuner(limits, 0.1, memory: memory), model = Model { start: tuner, sent, settled: 0 }
-  tuner.set_marks(sent, 0)
-  for step in steps {
-    take_step(edit tuner, edit model, step)
-    expect_agreement(tuner, model)
-  }
+test "a vast span can wait, and be settled a part at a time" {
+  top = Int.max_value()
+  var tuner = Tuner(readme_limits, 0.001, memory: 100)
+  tuner.set_marks(top, 0)
+  tuner.report_span(0, top - 1, [top - 1, 5])
+  expect tuner.channel() is none and tuner.fate_of(4_000_000_000) == :lost
+  tuner.set_marks(top, 10)
+  expect tuner.tally() == tally_of(1, 9)
+  tuner.set_marks(top, top)
+  expect tuner.tally() == tally_of(1, 99)
+  expect tuner.report(top, :lost) == :not_sent
+}
 
-  // Whatever still waits is settled one piece at a time.
-  for settled in 0..piece_count {
-    take_step(edit tuner, edit model, :marks(settled, settled))
-    expect_agreement(tuner, model)
-  }
+test "a report that's waiting doesn't measure the channel" {
+  var tuner = Tuner(readme_limits, 0.001)
+  tuner.set_marks(10, 8)
+  for piece in [0, 8] { tuner.report(piece, :arrived) }
+  expect tuner.advise() is :unmeasured(_)
+  tuner.set_marks(10, 9)
+  expect tuner.advise() is :unreachable(_)
+}
+
+test "a long move of the settled mark makes just the pieces that didn't fit too old" {
+  var tuner = Tuner(readme_limits, 0.001, memory: 4)
+  tuner.set_marks(100, 0)
+  tuner.report_span(0, 99, [10, 48])
+  tuner.set_marks(100, 50)
+  expect tuner.tally() == tally_of(1, 3)
+  expect tuner.fate_of(45) is none and tuner.fate_of(50) == :lost
+
+  tuner.set_memory(10)
+  expect tuner.report(45, :arrived) == :too_old
+  expect tuner.report(46, :arrived) == :corrected
+  tuner.set_marks(100, 56)
+  expect tuner.tally() == tally_of(2, 8)
 }

@@ -1,8 +1,6 @@
-import redundancy { Tally, Tuner }
-import ./helpers { counts, plan, summary }
+import redundancy { Tuner }
+import ./helpers { counts, plan, summary, tally_of }
 import ./readme_link { lost_if, readme_limits, report_readme_link }
-
-fn tally_of(arrived: Int, lost: Int) -> Tally { Tally { arrived, lost } }
 
 test "lowering the memory forgets the lowest reports at once" {
   var tuner = Tuner(readme_limits, 0.001, memory: 10)
@@ -134,34 +132,6 @@ test "a vast span doesn't count again in a vast memory, whether or not it waited
   tuner.set_memory(top)
   tuner.report_span(0, top - 1, [])
   expect tuner.tally() == tally_of(0, 100)
-}
-
-test "a long move of the settled mark makes just the pieces that didn't fit too old" {
-  var tuner = Tuner(readme_limits, 0.001, memory: 4)
-  tuner.set_marks(100, 0)
-  tuner.report_span(0, 99, [10, 48])
-  tuner.set_marks(100, 50)
-  expect tuner.tally() == tally_of(1, 3)
-  expect tuner.fate_of(45) is none and tuner.fate_of(50) == :lost
-
-  tuner.set_memory(10)
-  expect tuner.report(45, :arrived) == :too_old
-  expect tuner.report(46, :arrived) == :corrected
-  tuner.set_marks(100, 56)
-  expect tuner.tally() == tally_of(2, 8)
-}
-
-test "without marks, the false losses of a corrupt span stay, even in a raised memory" {
-  var tuner = Tuner(readme_limits, 0.001)
-  report_readme_link(edit tuner, 0, 10_000)
-  tuner.report_span(1_000_000_000_000, 1_000_000_009_999, [])
-  expect tuner.tally() == tally_of(0, 10_000)
-  expect tuner.report(10_000, :arrived) == :too_old
-  expect tuner.set_marks(10_001, 10_001) fails :after_reports
-
-  tuner.set_memory(20_000)
-  expect tuner.report(10_001, :arrived) == :recorded
-  expect tuner.tally() == tally_of(1, 10_000)
 }
 
 test "setting the memory doesn't stand in the way of the first marks, or clear the way for them" {

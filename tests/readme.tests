@@ -1,8 +1,8 @@
 // Follows the README's directions, as a sender would. Each line of its code is also in this file.
 
-import redundancy { Fate, Limits, PieceNumber, Tally, Tuner }
+import redundancy { Fate, Limits, PieceNumber, Tuner }
 import system { FakeLog, FakeStdout }
-import ./helpers { summary }
+import ./helpers { summary, tally_of }
 import ./readme_link { lost_if, readme_fate, readme_limits, report_readme_link }
 
 // Of a deadline of 500 ms, this is what's left once a group has had 300 ms to be sent.
@@ -108,7 +108,7 @@ test "late news of a piece that came in time still overrules its loss" {
   var tuner = tuner_on_readme_link()
   expect summary(tuner) == "confirmed: 32+8 at depth 4, (299844, 0, 0)"
   expect tuner.report(97, :arrived) == :corrected
-  expect tuner.tally() == Tally { arrived: 291_001, lost: 8_999 }
+  expect tuner.tally() == tally_of(291_001, 8_999)
 }
 
 type Millis = Int where 0 <= it <= 400
