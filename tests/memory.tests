@@ -1,6 +1,10 @@
-import redundancy { Tuner }
+import redundancy { PieceNumber, Tuner }
 import ./helpers { counts, plan, summary, tally_of }
-import ./readme_link { lost_if, readme_limits, report_readme_link }
+import ./readme_link { better_fate, lost_if, readme_limits, report_readme_link }
+
+fn report_better_link(edit tuner: Tuner, first: PieceNumber, end: PieceNumber) {
+  for piece in first..end { tuner.report(piece, better_fate(piece)) }
+}
 
 test "lowering the memory forgets the lowest reports at once" {
   var tuner = Tuner(readme_limits, 0.001, memory: 10)
@@ -58,10 +62,10 @@ test "raising the memory lets a plan be confirmed" {
   expect summary(tuner) == "confirmed: 32+8 at depth 4, (160000, 0, 0)"
 }
 
-test "lowering the memory follows a better link, and leaves the blocks under way alone" {
+test "lowering the memory changes the advice at once, and leaves the blocks under way alone" {
   var tuner = Tuner(readme_limits, 0.001, memory: 300_000)
   report_readme_link(edit tuner, 0, 290_000)
-  for piece in 290_000..300_000 { tuner.report(piece, lost_if(piece % 1_000 == 999)) }
+  report_better_link(edit tuner, 290_000, 300_000)
   :confirmed(before) = tuner.advise_checked() else panic("{summary(tuner)}")
   expect before.plan == plan(32, 8, 4)
 
@@ -73,23 +77,19 @@ test "lowering the memory follows a better link, and leaves the blocks under way
   expect tuner.start_group(plan(32, 1, 2)).first_block == 4
 }
 
-test "a memory that's lowered for a while, and raised with each report, comes to a better link's plan" {
-  changed_at = 300_000
+test "reports that were pushed out of a lowered memory have no say once it's raised" {
   var tuner = Tuner(readme_limits, 0.001, memory: 300_000)
-  tuner.set_marks(changed_at, changed_at)
-  report_readme_link(edit tuner, 0, changed_at)
-
+  tuner.set_marks(370_000, 370_000)
+  report_readme_link(edit tuner, 0, 300_000)
   tuner.set_memory(10_000)
-  for piece in changed_at..370_000 {
-    settled = piece + 1
-    tuner.set_marks(settled, settled)
-    tuner.report(piece, lost_if(piece % 1_000 == 999))
-    if settled - changed_at >= 10_000 { tuner.set_memory(300_000) }
-    if settled == 310_000 {
-      expect summary(tuner) == "provisional: 32+1 at depth 2, (9936, 0, 0)"
-    }
-  }
+  report_better_link(edit tuner, 300_000, 310_000)
 
+  tuner.set_memory(300_000)
+  expect summary(tuner) == "provisional: 32+1 at depth 2, (9936, 0, 0)"
+
+  // Setting the same size again changes nothing.
+  report_better_link(edit tuner, 310_000, 370_000)
+  tuner.set_memory(300_000)
   expect summary(tuner) == "confirmed: 32+1 at depth 1, (69968, 0, 0)"
 }
 

@@ -3,7 +3,7 @@
 import redundancy { Fate, Limits, PieceNumber, Tuner }
 import system { FakeLog, FakeStdout }
 import ./helpers { summary, tally_of }
-import ./readme_link { lost_if, readme_fate, readme_limits, report_readme_link }
+import ./readme_link { better_fate, lost_if, readme_fate, readme_limits, report_readme_link }
 
 // Of a deadline of 500 ms, this is what's left once a group has had 300 ms to be sent.
 const max_transit = 200ms
@@ -150,6 +150,8 @@ fn change_route(edit tuner: Tuner, first_new: PieceNumber, end: PieceNumber, ste
   var watched: PieceNumber? = none
   tuner.set_memory(1)
 
+  // All the new route's pieces are sent at once. A mark never goes back, so the 0 leaves the
+  // settled mark where it was, for the steps to move.
   sent = end
   tuner.set_marks(sent, 0)
   for step in steps {
@@ -164,7 +166,9 @@ fn change_route(edit tuner: Tuner, first_new: PieceNumber, end: PieceNumber, ste
       }
       :span(lowest, highest, arrived) => {
         tuner.report_span(lowest, highest, arrived)
-        min(max(lowest, changed_at), highest)
+
+        // A span that crosses the change stands for its first piece on the new route.
+        if lowest < changed_at <= highest { changed_at } else { lowest }
       }
     }
 
@@ -227,7 +231,7 @@ test "a change to a better route ends at that route's plan, in either order" {
     (100_000, "confirmed: 32+1 at depth 1,"),
   )
   var tuner = tuner_on_readme_link()
-  steps = batches(count, order, in_spans, piece => lost_if(piece % 1_000 == 999))
+  steps = batches(count, order, in_spans, better_fate)
   change_route(edit tuner, 300_000, 400_000, steps)
   expect summary(tuner).starts_with(expected)
 }
@@ -260,8 +264,7 @@ test "an old route that ended in silence leaves no hole" {
   var tuner = Tuner(readme_limits, 0.001, memory: 300_000)
   tuner.set_marks(300_000, 290_000)
   report_readme_link(edit tuner, 0, 295_000)
-  steps =
-    batches(100_000, each(Order.all), each(false, true), piece => lost_if(piece % 1_000 == 999))
+  steps = batches(100_000, each(Order.all), each(false, true), better_fate)
   change_route(edit tuner, 300_000, 400_000, steps)
   expect summary(tuner).starts_with("confirmed: 32+1 at depth 1,")
 }

@@ -15,6 +15,9 @@ pub const readme_limits = Limits {
 // The README's link loses the last 3 pieces of each 100.
 pub fn readme_fate(piece: PieceNumber) -> Fate { lost_if(piece % 100 >= 97) }
 
+// Its better route loses one piece in 1,000.
+pub fn better_fate(piece: PieceNumber) -> Fate { lost_if(piece % 1_000 == 999) }
+
 pub fn lost_if(is_lost: Bool) -> Fate {
   if is_lost { :lost } else { :arrived }
 }
