@@ -5,25 +5,51 @@ import system { FakeLog, FakeStdout }
 import ./helpers { summary, tally_of }
 import ./readme_link { better_fate, lost_if, readme_fate, readme_limits, report_readme_link }
 
+const limits = Limits {
+  block_sizes: [8, 16, 32],            // Data pieces in a block.
+  repair_counts: [0, 1, 2, 4, 8, 16],  // Repair pieces in a block.
+  depths: [1, 2, 4, 8],                // Blocks in a group.
+  max_overhead_percent: 50,            // Repair pieces for each 100 data pieces.
+  max_delay: 300ms,                    // The longest that a group may take to send.
+  piece_interval: 1ms,                 // The time from one piece to the next.
+}
+
+fn main() {
+  // At most one block in a thousand may fail.
+  var tuner = Tuner(limits, 0.001)
+
+  // This link loses the last 3 pieces of each 100.
+  for piece in 0..10_000 {
+    tuner.report(piece, if piece % 100 < 97 { :arrived } else { :lost })
+  }
+
+  match tuner.advise() {
+    :adequate(cheapest) => Console.print("use {cheapest.plan}")
+    :unreachable(closest) => Console.print("the target is out of reach, even by {closest.plan}")
+    :unmeasured(cautious) => Console.print("too little is known, so start with {cautious}")
+  }
+}
+
+test "the README's example runs as it says" {
+  var stdout = FakeStdout.new()
+  code = with Console = edit stdout, Log = FakeLog.new() { main() }
+  expect code == 0 and stdout.out.utf8_lossy() == "use 32+8 at depth 4\n"
+  expect readme.contains("It prints `use 32+8 at depth 4`.")
+}
+
+// The other tests' limits are the README's.
+expect limits == readme_limits
+
 // Of a deadline of 500 ms, this is what's left once a group has had 300 ms to be sent.
 const max_transit = 200ms
 
-// A piece has arrived only if it came in time to be used. A later one is reported as lost.
 fn pass_on(edit tuner: Tuner, piece: PieceNumber, transit: Duration) {
   tuner.report(piece, if transit <= max_transit { :arrived } else { :lost })
 }
 
-fn main() {
-  limits = Limits {
-    block_sizes: [8, 16, 32],            // Data pieces in a block.
-    repair_counts: [0, 1, 2, 4, 8, 16],  // Repair pieces in a block.
-    depths: [1, 2, 4, 8],                // Blocks that are interleaved.
-    max_overhead_percent: 50,
-    max_delay: 300ms,
-    piece_interval: 1ms,
-  }
-
-  // At most one block in a thousand may fail. Confirming that takes a long memory.
+// Uses marks, `pass_on` and checked advice together, and then sends a group.
+fn send_with_marks() {
+  // Confirming a plan takes a long memory.
   var tuner = Tuner(limits, 0.001, memory: 300_000)
 
   // 201,000 pieces have been sent, and those below 200,000 have arrived or timed out.
@@ -41,20 +67,9 @@ fn main() {
     }
   }
 
-  plan = match tuner.advise_checked() {
-    :confirmed(cheapest) => cheapest.plan
-    :provisional(cheapest) => {
-      Log.line("the reports don't bear this plan out yet")
-      cheapest.plan
-    }
-    :unmeasured(cautious) => cautious
-    :unreachable(closest) => {
-      Log.line("can't meet the target: at best {closest.risk} of blocks fail")
-      closest.plan
-    }
-  }
-
-  Console.print("{plan}")  // 32+8 at depth 4
+  :confirmed(cheapest) = tuner.advise_checked() else panic("{summary(tuner)}")
+  plan = cheapest.plan
+  Console.print("{plan}")
 
   group = tuner.start_group(plan)
   for at, slot in group.sending_order() {
@@ -66,11 +81,11 @@ fn main() {
   for block in group.blocks() { tuner.finish_block(block) }
 }
 
-test "the README's example runs as it says" {
+test "a sender with marks and late pieces gets the same plan confirmed, and sends its group" {
   var stdout = FakeStdout.new()
-  code = with Console = edit stdout, Log = FakeLog.new() { main() }
+  with Console = edit stdout { send_with_marks() }
   lines = stdout.out.utf8_lossy().lines()
-  expect code == 0 and lines[0] == "32+8 at depth 4" and lines.size == 1 + 160
+  expect lines[0] == "32+8 at depth 4" and lines.size == 1 + 160
 }
 
 const readme: Str = embed "../README.md"
