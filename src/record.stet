@@ -21,8 +21,10 @@ pub type Record {
 }
   claim @fates.is_valid() and @fates.size <= @memory
 
-  // The floor is below all that's kept, and only rises to make way for a later piece.
+  // The floor only rises to make way for a later piece, so there's then a lowest one.
   claim @floor == 0 or (@fates.size > 0 and @has(@fates.entries()[0].key))
+
+  // Nothing below the floor is kept.
   claim every piece: PieceNumber {
     if @fates.has(piece) { piece >= @floor }
   }
@@ -303,7 +305,6 @@ proof fn earlier_pieces_are_too_old(record: Record, start: PieceNumber, last: Pi
 
   run = range_list(start, last + 1)
   kept = record.fates.entries().map(entry => Int(entry.key))
-  prove every piece in run { kept.has(piece) }
   pigeonhole(run, piece => piece, kept)
 }
 
