@@ -34,7 +34,7 @@ pub fn is_rated_better(a: Rating, b: Rating, target: Chance) -> Bool {
 // The cheaper wins if both meet the target, or if they're equally safe. Otherwise the safer does.
 pub fn is_better(a: Candidate, b: Candidate, target: Chance) -> Bool {
   if a.score <= target and b.score <= target { return is_cheaper(a, b) }
-  if a.score != b.score { a.score < b.score } else { is_cheaper(a, b) }
+  a.score < b.score or (a.score == b.score and is_cheaper(a, b))
 }
 
 // Less overhead wins, and then a shorter delay, a lower score and a shallower depth.
